@@ -1,0 +1,53 @@
+// Certifies a track meet's marks as record-eligible. NOTES.md lists what must always hold.
+
+import cores
+import settings
+import server/account
+import server/config
+import server/db { Db }
+import server/http
+import server/members
+import server/members_sql
+import server/session
+import server/session_sql
+import ./access { Role, accounts }
+import ./database
+import ./sessions
+
+fn add_routes(edit router: http.Router<Text>) {
+  sessions.add_routes(edit router)
+  router.health("/healthz", () => true)
+}
+
+// HOSTS lists the names that the server answers to, and DATABASE_URL names the meet's database.
+pub fn main() {
+  host = settings.host("HOST") else "127.0.0.1"
+  port = settings.port("PORT") else 8080
+  http_config = http.Config { max_body: 65_536, staff_role: Int(Role.referee) }
+
+  // Check the settings first, since a migration can't be undone.
+  http_config.validate(host)
+  session.bearer_only()
+  account.reserve_hash_memory()
+
+  // Transactions behave as if they ran one at a time, across all copies of the server. So what a
+  // handler has checked is still true when it commits.
+  var opened = db.open_from_settings(db.all_serializable())
+  opened.migrate<database.Migrations>()
+  with Db = opened {
+    members.add_admin_from_env("REFEREE_NAME", "REFEREE_PASSWORD", accounts, Int(Role.referee))
+  }
+
+  cores.each(config.core_count(port), _ => {
+    with Db = opened, session.Sessions = session_sql.in_db() {
+      http.serve(
+        host,
+        port,
+        http_config,
+        request => members_sql.identify_caller(request, accounts),
+        http.json_errors,
+        add_routes,
+      )
+    }
+  })
+}

@@ -1,0 +1,24 @@
+// Helpers for the tests that run the real server beside an empty database, on a simulated network
+// and clock.
+import json
+import keys { FakeKeys }
+import server/db { Schema }
+import server/scenarios { Reply, TestClient, anonymous, as_user }
+import server/test_db
+import ./database
+import ./main
+
+pub fn with_server(scene: fn()) {
+  first_referee: List<Str> = ["REFEREE_NAME=rita", "REFEREE_PASSWORD=the password of rita"]
+
+  // The test database accepts any client, so its password is empty.
+  with Keys, KeyChecks = FakeKeys.with_keys([("DATABASE_URL", "".bytes)]) {
+    test_db.run(main.main, database.Migrations.steps, settings: first_referee, scene)
+  }
+}
+
+pub fn password_of(name: Str) -> Text { "the password of {name}" }
+
+pub fn try_login(name: Str, password: Str) -> Reply {
+  anonymous().post("/login", json.object().put("name", name).put("password", password).finish())
+}
