@@ -22,3 +22,24 @@ pub fn password_of(name: Str) -> Text { "the password of {name}" }
 pub fn try_login(name: Str, password: Str) -> Reply {
   anonymous().post("/login", json.object().put("name", name).put("password", password).finish())
 }
+
+// Each call begins another session, as on another device.
+pub fn signed_in(name: Str) -> TestClient {
+  as_user(name).with_login(try_login(name, password_of(name)))
+}
+
+pub fn referee() -> TestClient { signed_in("rita") }
+
+pub fn try_invite(by: TestClient, name: Str, role: Str) -> Reply {
+  by.post("/people", json.object().put("name", name).put("role", role).finish())
+}
+
+pub fn try_join(code: Str, password: Str) -> Reply {
+  anonymous().post("/join", json.object().put("code", code).put("password", password).finish())
+}
+
+pub fn joined(name: Str, role: Str = "official") -> TestClient {
+  expect try_join(try_invite(referee(), name, role).text_at("code"), password_of(name)).status()
+    == 204
+  signed_in(name)
+}
