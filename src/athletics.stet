@@ -1,0 +1,50 @@
+// The sport's rules: how wind decides a verdict, and how a time is converted.
+import json { Json }
+import sql { Row }
+
+// The bounds are far beyond any real reading.
+pub type WindTenths = Int where -999 <= it <= 999  // of a metre per second. A headwind is negative.
+pub type Seconds = Decimal(3) where 0 < it <= 86_400
+pub type Metres = Decimal(2) where 0 < it <= 1_000
+
+// A negative offset would make a hand time faster than the watch said.
+pub type Offset = Decimal(3) where 0 <= it <= 60
+
+// A mark as it's published, in seconds or in metres.
+pub type Hundredths = Decimal(2)
+
+pub type Verdict = eligible | wind_assisted | wind_missing
+pub Verdict is Json
+pub Verdict is Row
+
+pub fn wind_verdict(reading: WindTenths?, limit: WindTenths) -> Verdict {
+  claim (result == :wind_missing) == (reading is none)
+  claim (result == :eligible) == (reading is some(tenths) and tenths <= limit)
+
+  measured = reading else return :wind_missing
+  if measured <= limit { :eligible } else { :wind_assisted }
+}
+
+// Says that `rounded` is the first whole hundredth that isn't below `thousandths`.
+pub spec fn is_rounded_up(rounded: Hundredths, thousandths: Int) -> Bool {
+  thousandths <= rounded.units * 10 < thousandths + 10
+}
+
+pub fn convert_hand_time(time: Seconds, offset: Offset) -> Hundredths {
+  claim is_rounded_up(result, time.units + offset.units)
+
+  Hundredths.units((time.units + offset.units).ceil_div(10))
+}
+
+pub fn round_automatic_time(time: Seconds) -> Hundredths {
+  claim is_rounded_up(result, time.units)
+
+  Hundredths.units(time.units.ceil_div(10))
+}
+
+// Nobody gains by being timed by hand, and conversion never puts a slower runner ahead.
+pub proof fn conversion_is_fair(faster: Seconds, slower: Seconds, offset: Offset) {
+  require faster <= slower
+  claim convert_hand_time(faster, offset) >= round_automatic_time(faster)
+  claim convert_hand_time(faster, offset) <= convert_hand_time(slower, offset)
+}
