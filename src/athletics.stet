@@ -2,8 +2,13 @@
 import json { Json }
 import sql { Row }
 
-// The bounds are far beyond any real reading.
-pub type WindTenths = Int where -999 <= it <= 999  // of a metre per second. A headwind is negative.
+// Wind is a whole number of tenths, written in metres per second as a gauge shows it. If it were
+// written as a count of tenths, JSON's 3.0 would be read as 0.3 m/s. A headwind is negative.
+pub type Wind = Decimal(1)
+
+// These bounds are far beyond any real value, but refuse a limit of 20 that was meant as tenths.
+pub type WindReading = Wind where -100 < it < 100
+pub type WindLimit = Wind where -10 < it < 10
 pub type Seconds = Decimal(3) where 0 < it <= 86_400
 pub type Metres = Decimal(2) where 0 < it <= 1_000
 
@@ -17,9 +22,9 @@ pub type Verdict = eligible | wind_assisted | wind_missing
 pub Verdict is Json
 pub Verdict is Row
 
-pub fn wind_verdict(reading: WindTenths?, limit: WindTenths) -> Verdict {
+pub fn wind_verdict(reading: WindReading?, limit: WindLimit) -> Verdict {
   claim (result == :wind_missing) == (reading is none)
-  claim (result == :eligible) == (reading is some(tenths) and tenths <= limit)
+  claim (result == :eligible) == (reading is some(wind) and wind.units <= limit.units)
 
   measured = reading else return :wind_missing
   if measured <= limit { :eligible } else { :wind_assisted }

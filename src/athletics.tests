@@ -1,13 +1,15 @@
 test "a reading at the limit is legal, and a tenth more isn't" {
-  expect wind_verdict(20, 20) == :eligible
-  expect wind_verdict(21, 20) == :wind_assisted
-  expect wind_verdict(21, 40) == :eligible
+  expect wind_verdict(2.0, 2.0) == :eligible
+  expect wind_verdict(2.1, 2.0) == :wind_assisted
+  expect wind_verdict(2.1, 4.0) == :eligible
 }
 
-test "calm and headwinds are legal" { expect wind_verdict(each(0, -1, -21, -999), 20) == :eligible }
+test "calm and headwinds are legal" {
+  expect wind_verdict(each(0, -0.1, -2.1, -99.9), 2.0) == :eligible
+}
 
 test "no limit makes a missing reading legal" {
-  expect wind_verdict(none, each(-999, 0, 20, 999)) == :wind_missing
+  expect wind_verdict(none, each(-9.9, 0, 2.0, 9.9)) == :wind_missing
 }
 
 test "a hand time is rounded up after its offset is added" {
