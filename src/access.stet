@@ -1,7 +1,14 @@
 // Who is calling, and which tables they may reach.
 import json { Json }
+import sql
+import server/http { Staff }
 import server/members
 import server/members_sql
+import server/row_ids
+import server/tables
+import server/verbs
+
+// ## Callers
 
 // In order of rank, since the library knows a role by its number. Each may do all that the ones
 // before it may. A clerk only downloads the certified list, an official signs decisions, and a
@@ -9,7 +16,38 @@ import server/members_sql
 pub type Role = clerk | official | referee
 pub Role is Json
 
+const official_rank = 1
+expect official_rank == Int(Role.official)
+
+// A handler's first parameter is one of these, or a `SignedIn` if a clerk may call it too.
+pub type Official = verbs.HasRole<Text, official_rank>
+pub type Referee = Staff<Text>
+
 // The tablets are shared, so a session that's forgotten on one has to end soon by itself.
 pub const accounts = members_sql.Accounts {
   options: members.Options { lifetime: 24h, idle_timeout: 1h, record_devices: true },
 }
+
+// ## Tables
+// The whole team shares the meet's rows, so a caller's role is all that limits them.
+
+pub type Events {}
+
+Events is tables.Shared {
+  name = "event"
+  fixed = ["kind", "distance_m", "wind_limit_mps"]
+}
+
+pub Events is row_ids.Table {
+  Key = Int
+  fn column() -> row_ids.Column { Events.whole().ids_in("id") }
+}
+
+pub fn events() -> sql.Rows<Events> { Events.rows().read_only() }
+pub fn events_to_edit(_: Referee) -> sql.Writable<Events, sql.Everyone> { Events.rows() }
+
+pub type Offsets {}
+Offsets is tables.Shared { name = "hand_offset" }
+
+pub fn offsets() -> sql.Rows<Offsets> { Offsets.rows().read_only() }
+pub fn offsets_to_edit(_: Referee) -> sql.Writable<Offsets, sql.Everyone> { Offsets.rows() }

@@ -18,6 +18,10 @@ pub type Offset = Decimal(3) where 0 <= it <= 60
 // A mark as it's published, in seconds or in metres.
 pub type Hundredths = Decimal(2)
 
+pub type Discipline = sprint | jump
+pub Discipline is Json
+pub Discipline is Row
+
 pub type Verdict = eligible | wind_assisted | wind_missing
 pub Verdict is Json
 pub Verdict is Row

@@ -17,5 +17,25 @@ pub Migrations is db.Schema {
     session_sql.create_table,
     jobs_sql.create_calls_table,  // Invitations need these two.
     members_sql.create_reset_table,
+    db.step(
+      "create_event",
+      """
+        create table event (
+          id bigserial primary key,
+          name text not null unique,
+          kind text not null check (kind in ('sprint', 'jump')),
+          distance_m bigint check (distance_m > 0),
+          wind_limit_mps numeric(2, 1) not null,
+          constraint only_sprints_have_distances check ((kind = 'sprint') = (distance_m is not null)))
+        """,
+    ),
+    db.step(
+      "create_hand_offset",
+      """
+        create table hand_offset (
+          distance_m bigint primary key,
+          seconds numeric(5, 3) not null check (seconds >= 0))
+        """,
+    ),
   ]
 }

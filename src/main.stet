@@ -12,12 +12,14 @@ import server/session
 import server/session_sql
 import ./access { Role, accounts }
 import ./database
+import ./events
 import ./people
 import ./sessions
 
 fn add_routes(edit router: http.Router<Text>) {
   sessions.add_routes(edit router)
   people.add_routes(edit router)
+  events.add_routes(edit router)
   router.health("/healthz", () => true)
 }
 

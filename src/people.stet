@@ -4,12 +4,12 @@ import json { Json }
 import server/account { Password }
 import server/auth
 import server/db { Tx }
-import server/http { Anyone, NoLimit, Request, Response, Staff }
+import server/http { Anyone, NoLimit, Request, Response }
 import server/members
 import server/members_sql
 import server/password_reset
 import server/verbs { Verbs }
-import ./access { Role, accounts }
+import ./access { Referee, Role, accounts }
 
 pub fn add_routes(edit router: http.Router<Text>) {
   router.read("GET /people", list_people)
@@ -23,7 +23,7 @@ pub fn add_routes(edit router: http.Router<Text>) {
 data Person is Json { id: Text, name: Text, role: Role, has_joined: Bool, is_disabled: Bool }
 data People is Json { items: List<Person> }
 
-fn list_people(_: Staff<Text>) -> People {
+fn list_people(_: Referee) -> People {
   People {
     items: members_sql.list().items.map(member => Person {
       id: member.id,
@@ -41,7 +41,7 @@ type InvitedRole = Role where it != :referee, "must be clerk or official"
 data Invitee is Json { name: Text, role: InvitedRole }
 
 // Replies with a code, which the referee hands over in person.
-fn invite(referee: Staff<Text>, edit tx: Tx, invitee: Invitee) -> Response {
+fn invite(referee: Referee, edit tx: Tx, invitee: Invitee) -> Response {
   (code, permission) = (auth.new_token(), members.as_staff(referee))
   member = password_reset.invite_by_hand(edit tx, invitee.name, code, permission, accounts)
   members.set_role(edit tx, member.id, Int(invitee.role), permission, accounts)
@@ -55,6 +55,6 @@ fn join(_: Anyone<NoLimit>, request: Request, given: Joining) -> Response {
 }
 
 // An account is never removed, because its name stays on the decisions that it signed.
-fn disable(referee: Staff<Text>, edit tx: Tx, id: Str) {
+fn disable(referee: Referee, edit tx: Tx, id: Str) {
   members.disable(edit tx, id, members.as_staff(referee), accounts)
 }

@@ -5,6 +5,7 @@ import keys { FakeKeys }
 import server/db { Schema }
 import server/scenarios { Reply, TestClient, anonymous, as_user }
 import server/test_db
+import ./athletics { WindLimit }
 import ./database
 import ./main
 
@@ -42,4 +43,19 @@ pub fn joined(name: Str, role: Str = "official") -> TestClient {
   expect try_join(try_invite(referee(), name, role).text_at("code"), password_of(name)).status()
     == 204
   signed_in(name)
+}
+
+// These return the event's id.
+pub fn add_sprint(name: Str, distance_m: Int, wind_limit_mps: WindLimit = 2.0) -> Int {
+  event = json.object().put("name", name).put("kind", "sprint").put("distance_m", distance_m)
+  referee().post("/events", event.put("wind_limit_mps", wind_limit_mps).finish()).int_at("id")
+}
+
+pub fn add_jump(name: Str) -> Int {
+  event = json.object().put("name", name).put("kind", "jump").put("wind_limit_mps", 2)
+  referee().post("/events", event.finish()).int_at("id")
+}
+
+pub fn try_offset(by: TestClient, distance_m: Int, seconds: Str) -> Reply {
+  by.put("/offsets/{distance_m}", "\{\"seconds\":{seconds}}")
 }
