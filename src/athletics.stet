@@ -10,7 +10,7 @@ pub type Wind = Decimal(1)
 pub type WindReading = Wind where -100 < it < 100
 pub type WindLimit = Wind where -10 < it < 10
 pub type Seconds = Decimal(3) where 0 < it <= 86_400
-pub type Metres = Decimal(2) where 0 < it <= 1_000
+pub type Metres = Hundredths where 0 < it <= 1_000
 
 // A negative offset would make a hand time faster than the watch said.
 pub type Offset = Decimal(3) where 0 <= it <= 60
@@ -21,6 +21,10 @@ pub type Hundredths = Decimal(2)
 pub type Discipline = sprint | jump
 pub Discipline is Json
 pub Discipline is Row
+
+pub type Timing = automatic | hand
+pub Timing is Json
+pub Timing is Row
 
 pub type Verdict = eligible | wind_assisted | wind_missing
 pub Verdict is Json

@@ -1,0 +1,91 @@
+// Turns what an official entered into a judged mark. No other module can make or edit a Mark.
+import error
+import json { Json }
+import sql { Row }
+import unicode
+import ./athletics {
+  Discipline, Hundredths, Metres, Offset, Seconds, Timing, Verdict, WindLimit, WindReading,
+  is_rounded_up,
+}
+
+pub type Athlete = Text
+  where it.char_count() <= 200 and not unicode.trim(it).is_empty(), "must have 1 to 200 characters"
+
+// A sprint has `seconds` and `timing`, and a jump has `metres`.
+pub data Entry is Json, Row {
+  event_id: Int,
+  athlete: Athlete,
+  seconds: Seconds?,
+  timing: Timing?,
+  metres: Metres?,
+  wind_mps: WindReading?,
+}
+
+// What the meet has configured for the entry's event.
+pub data Terms is Row { kind: Discipline, wind_limit_mps: WindLimit, offset_seconds: Offset? }
+
+// A mark keeps the limit and the offset that it was judged by. Its claims are also tested when it's
+// read from the database.
+pub type Mark {
+  pub readonly entry: Entry,
+  pub readonly wind_limit_mps: WindLimit,
+  pub readonly offset_seconds: Offset?,
+  pub readonly official_mark: Hundredths,
+  pub readonly verdict: Verdict,
+}
+  claim (@verdict == :wind_missing) == (@entry.wind_mps is none)
+  claim (@verdict == :eligible) == (@entry.wind_mps is some(wind) and wind <= @wind_limit_mps)
+
+pub Mark is Row
+
+spec fn is_complete(entry: Entry, terms: Terms) -> Bool {
+  match terms.kind {
+    :sprint => entry.seconds is not none and entry.timing is not none and entry.metres is none
+    :jump => entry.seconds is none and entry.timing is none and entry.metres is not none
+  }
+}
+
+pub fn judge(entry: Entry, terms: Terms) -> Mark {
+  // Wind is never a reason to refuse an entry: a mark without a reading is kept, as a rejection.
+  claim succeeds
+    == (is_complete(entry, terms) and (entry.timing != :hand or terms.offset_seconds is not none))
+  claim if succeeds {
+    result.entry == entry and result.wind_limit_mps == terms.wind_limit_mps
+  }
+
+  claim if succeeds and entry.seconds is some(time) and entry.timing == :hand {
+    result.offset_seconds == terms.offset_seconds
+      and terms.offset_seconds is some(offset)
+      and is_rounded_up(result.official_mark, time.units + offset.units)
+  }
+
+  claim if succeeds and entry.seconds is some(time) and entry.timing == :automatic {
+    result.offset_seconds is none and is_rounded_up(result.official_mark, time.units)
+  }
+
+  claim if succeeds and entry.metres is some(metres) { result.official_mark == metres }
+
+  (official_mark, offset_seconds) = convert(entry, terms)
+  Mark {
+    entry,
+    wind_limit_mps: terms.wind_limit_mps,
+    offset_seconds,
+    official_mark,
+    verdict: athletics.wind_verdict(entry.wind_mps, terms.wind_limit_mps),
+  }
+}
+
+// Returns the mark as it's published, and the offset that went into it.
+fn convert(entry: Entry, terms: Terms) -> (Hundredths, Offset?) {
+  match (terms.kind, entry.seconds, entry.timing, entry.metres) {
+    (:sprint, some(time), some(:automatic), none) => (athletics.round_automatic_time(time), none)
+    (:sprint, some(time), some(:hand), none) => {
+      offset = terms.offset_seconds
+        else fail error.conflict("this distance has no hand-time offset yet", code: "no_offset")
+      (athletics.convert_hand_time(time, offset), offset)
+    }
+    (:sprint, _, _, _) => fail error.bad_request("a sprint needs seconds and timing, and no metres")
+    (:jump, none, none, some(metres)) => (metres, none)
+    (:jump, _, _, _) => fail error.bad_request("a jump needs metres, and no seconds or timing")
+  }
+}
