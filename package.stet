@@ -7,4 +7,6 @@ limits src/main.stet
 
   // One file says which rows a statement can reach. Plain SQL can reach any.
   only src/access may use server/tables
-  nobody may use db.unchecked
+
+  // A decision has no one owner, so its group's key takes this opt-out.
+  only src/decisions may use db.unchecked

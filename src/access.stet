@@ -51,3 +51,15 @@ Offsets is tables.Shared { name = "hand_offset" }
 
 pub fn offsets() -> sql.Rows<Offsets> { Offsets.rows().read_only() }
 pub fn offsets_to_edit(_: Referee) -> sql.Writable<Offsets, sql.Everyone> { Offsets.rows() }
+
+// These two can only be read from here. decisions.stet writes them.
+
+pub type Marks {}
+Marks is tables.Shared { name = "mark" }
+
+pub fn marks() -> sql.Rows<Marks> { Marks.rows().read_only() }
+
+pub type Signatures {}
+Signatures is tables.Shared { name = "signature" }
+
+pub fn signatures() -> sql.Rows<Signatures> { Signatures.rows().read_only() }

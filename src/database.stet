@@ -1,5 +1,7 @@
 // The meet's tables. The tests check every statement in the program against them.
 import server/db
+import server/db_group
+import server/db_rules
 import server/idempotency_sql
 import server/jobs_sql
 import server/members_sql
@@ -36,6 +38,47 @@ pub Migrations is db.Schema {
           distance_m bigint primary key,
           seconds numeric(5, 3) not null check (seconds >= 0))
         """,
+    ),
+    db_group.create_table,
+    db.step(
+      "create_mark",
+      """
+        create table mark (
+          id bigserial primary key,
+          revision bigint not null,
+          event_id bigint not null references event,
+          athlete text not null,
+          seconds numeric(8, 3),
+          timing text check (timing in ('automatic', 'hand')),
+          metres numeric(6, 2),
+          wind_mps numeric(3, 1),
+          wind_limit_mps numeric(2, 1) not null,
+          offset_seconds numeric(5, 3),
+          official_mark numeric(7, 2) not null,
+          verdict text not null,
+          constraint verdict_follows_wind check (verdict = case
+            when wind_mps is null then 'wind_missing'
+            when wind_mps <= wind_limit_mps then 'eligible'
+            else 'wind_assisted' end));
+        create index mark_by_event on mark (event_id, id);
+        create table signature (
+          mark_id bigint not null references mark,
+          official_id text not null references st_member,
+          capacity text not null check (capacity in ('entered', 'countersigned')),
+          signed_at timestamptz not null,
+          primary key (mark_id, official_id),
+          unique (mark_id, capacity))
+        """,
+    ),
+    db_rules.on_update(
+      "offset_in_use_is_fixed",
+      "hand_offset",
+      """
+        new.seconds = old.seconds or not exists (
+          select 1 from mark join event on event.id = mark.event_id
+          where event.distance_m = old.distance_m and mark.timing = 'hand')
+        """,
+      message: "Hand times have been converted with that offset, so withdraw them first.",
     ),
   ]
 }

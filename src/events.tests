@@ -1,7 +1,9 @@
+import keys
 import server/scenarios
 import ./scenes { add_jump, add_sprint, joined, referee, try_offset, with_server }
 
 with scenarios
+with Keys, keys.KeyChecks = scenes.fake_keys()
 
 const long_jump: Str = `{"name":"Long jump","kind":"jump","wind_limit_mps":2.0}`
 

@@ -13,6 +13,7 @@ import server/session_sql
 import ./access { Role, accounts }
 import ./database
 import ./events
+import ./marks
 import ./people
 import ./sessions
 
@@ -20,6 +21,7 @@ fn add_routes(edit router: http.Router<Text>) {
   sessions.add_routes(edit router)
   people.add_routes(edit router)
   events.add_routes(edit router)
+  marks.add_routes(edit router)
   router.health("/healthz", () => true)
 }
 

@@ -1,7 +1,9 @@
+import keys
 import server/scenarios { anonymous }
 import ./scenes { try_invite, joined, password_of, referee, try_join, try_login, with_server }
 
 with scenarios
+with Keys, keys.KeyChecks = scenes.fake_keys()
 
 test "an invitation works once, and gives its role" {
   with_server(() => {

@@ -11,12 +11,11 @@ import ./main
 
 pub fn with_server(scene: fn()) {
   first_referee: List<Str> = ["REFEREE_NAME=rita", "REFEREE_PASSWORD=the password of rita"]
-
-  // The test database accepts any client, so its password is empty.
-  with Keys, KeyChecks = FakeKeys.with_keys([("DATABASE_URL", "".bytes)]) {
-    test_db.run(main.main, database.Migrations.steps, settings: first_referee, scene)
-  }
+  test_db.run(main.main, database.Migrations.steps, settings: first_referee, scene)
 }
+
+// The test database accepts any client, so its password is empty.
+pub fn fake_keys() -> FakeKeys { FakeKeys.with_keys([("DATABASE_URL", "".bytes)]) }
 
 pub fn password_of(name: Str) -> Text { "the password of {name}" }
 
@@ -58,4 +57,9 @@ pub fn add_jump(name: Str) -> Int {
 
 pub fn try_offset(by: TestClient, distance_m: Int, seconds: Str) -> Reply {
   by.put("/offsets/{distance_m}", "\{\"seconds\":{seconds}}")
+}
+
+// `fields` are the rest of the entry's JSON, as in `"metres":7.52`.
+pub fn entry(event_id: Int, fields: Str, athlete: Str = "Ada") -> Text {
+  "\{\"event_id\":{event_id},\"athlete\":{json.quote(athlete)},{fields}}"
 }

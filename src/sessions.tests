@@ -1,8 +1,10 @@
 import json
+import keys
 import server/scenarios { kill, start, wait }
 import ./scenes { joined, password_of, signed_in, try_login, with_server }
 
 with scenarios
+with Keys, keys.KeyChecks = scenes.fake_keys()
 
 test "the first referee comes from the settings" {
   with_server(() => {

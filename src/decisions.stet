@@ -1,0 +1,74 @@
+// A decision is a judged mark and the signatures on it. They're locked, changed and saved together,
+// and `update` is the only way to write either.
+import error
+import sql { Row }
+import server/db { Tx }
+import server/db_group
+import ./access { Official }
+import ./judging { Mark }
+
+// The mark as it now stands. A signer names the revision that they've read.
+pub data Revision is Row { mark: Mark, revision: Int }
+
+pub type Capacity = entered | countersigned
+pub Capacity is Row
+
+pub data Signature is Row { capacity: Capacity, signed_at: Moment }
+
+// The signatures are keyed by their officials' ids, so one official can't have two.
+pub type Decision { current: Revision? = none, signatures: Map<Text, Signature> = Map() }
+
+// Who is changing a decision, and when.
+pub data Signer { id: Text, now: Moment }
+
+fn Decision.tables(edit self, edit tables: db_group.Tables) {
+  tables.row("mark (id)", edit @current)
+  tables.rows_by_text("signature (mark_id, official_id)", edit @signatures)
+}
+
+fn Decision.is_valid(self) -> Bool {
+  if @current is none { @signatures.is_empty() } else { 1 <= @signatures.size <= 2 }
+}
+
+// Whoever enters a mark is the first to sign it.
+pub fn Decision.enter(edit self, signer: Signer, mark: Mark) {
+  require @current is none
+
+  @current = Revision { mark, revision: 1 }
+  @signatures = Map()
+  @signatures[signer.id] = Signature { capacity: :entered, signed_at: signer.now }
+}
+
+// These claims are proved of every change that the program passes to `update`.
+fn keep_rules(
+  edit decision: Decision,
+  signer: Signer,
+  change: pure fn(edit Decision, Signer) fails error.Error,
+) {
+  claim if succeeds and (old decision).is_valid() { decision.is_valid() }
+
+  // Nobody signs for someone else, or changes a mark under someone else's signature.
+  claim every id: Text {
+    if succeeds and id != signer.id and decision.signatures.get(id) is some(signature) {
+      (old decision).signatures.get(id) == some(signature)
+        and decision.current == (old decision).current
+    }
+  }
+
+  change(edit decision, signer)
+}
+
+pub fn new_id(edit tx: Tx) -> Int { db_group.next_id(edit tx, "mark (id)") }
+
+pub fn update(
+  edit tx: Tx,
+  official: Official,
+  id: Int,
+  change: pure fn(edit Decision, Signer) fails error.Error,
+) {
+  signer = Signer { id: official.caller.id, now: Clock.now() }
+  key = db_group.key(["{id}"])
+  _ = db_group.update(edit tx, key, Decision {}, Decision.tables, Decision.is_valid, decision => {
+    keep_rules(edit decision, signer, change)
+  })
+}

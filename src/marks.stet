@@ -1,0 +1,61 @@
+// The routes by which officials enter and read marks.
+import error
+import server/db { Page, Tx }
+import server/http { Created }
+import server/owned
+import server/verbs { Verbs }
+import ./access { Official }
+import ./decisions
+import ./judging { Entry, Mark, Terms }
+import ./reports { Report, View }
+
+// A request that's sent again with the same idempotency-key isn't done twice, and is shown the
+// decision as it then stands.
+pub fn add_routes(edit router: http.Router<Text>) {
+  router.read("GET /marks", list_marks)
+  router.query("GET /marks/:id", show_mark)
+  router.change_then("POST /marks", enter, show_entered)
+}
+
+// The id of the mark that a change wrote, from which its reply is made.
+type Saved = http.Noted<db.NoNote, Int>
+
+fn saved(id: Int) -> Saved { http.Noted { note: (), reply: id } }
+
+data Filter is http.Query { event_id: Int? = none }
+
+fn list_marks(_: Official, filter: Filter, paging: owned.Wanted<200>) -> Page<View> {
+  var rows = reports.all()
+  if filter.event_id is some(event_id) { rows = rows.where("event_id = {event_id}") }
+  page = db.page<Report>(rows, "id", paging.page())
+  Page { items: page.items.map(report => report.view()), next: page.next }
+}
+
+fn find_view(_: Official, edit tx: Tx, id: Int) -> View? {
+  tx.find<Report>(reports.all(), id).map(report => report.view())
+}
+
+fn show_mark(official: Official, edit tx: Tx, id: Int) -> View {
+  error.found(find_view(official, edit tx, id))
+}
+
+fn show_entered(official: Official, edit tx: Tx, id: Int) -> Created<View>? {
+  Created(try find_view(official, edit tx, id))
+}
+
+fn judge_for_event(edit tx: Tx, entry: Entry) -> Mark {
+  terms = tx.one<Terms>("""
+    select event.kind, event.wind_limit_mps, hand_offset.seconds as offset_seconds
+    from {access.events()}
+    left join {access.offsets()} on hand_offset.distance_m = event.distance_m
+    where event.id = {entry.event_id}
+    """)
+  judging.judge(entry, error.check_field("event_id", terms, "isn't one of this meet's events"))
+}
+
+fn enter(official: Official, edit tx: Tx, entry: Entry) -> Saved {
+  mark = judge_for_event(edit tx, entry)
+  id = decisions.new_id(edit tx)
+  decisions.update(edit tx, official, id, (decision, signer) => decision.enter(signer, mark))
+  saved(id)
+}

@@ -1,0 +1,60 @@
+// A decision as it's shown, with the names of its event and its signers.
+import format
+import json { Json }
+import sql { Row }
+import server/members_sql
+import ./access
+import ./athletics { Hundredths, Offset, Verdict, WindLimit }
+import ./judging { Entry, Mark }
+
+pub data Report is Row {
+  id: Int,
+  revision: Int,
+  event: Text,
+  mark: Mark,
+  entered_by: Text,
+  entered_at: Moment,
+}
+
+pub fn all() -> sql.Rows<Report> {
+  """
+    select mark.id, mark.revision, event.name as event, mark.event_id, mark.athlete, mark.seconds,
+      mark.timing, mark.metres, mark.wind_mps, mark.wind_limit_mps, mark.offset_seconds,
+      mark.official_mark, mark.verdict,
+      enterer.name as entered_by, entry.signed_at as entered_at
+    from {access.marks()}
+    join {access.events()} on event.id = mark.event_id
+    join {access.signatures()} entry on entry.mark_id = mark.id and entry.capacity = 'entered'
+    join {members_sql.member_names()} enterer on enterer.id = entry.official_id
+    """
+}
+
+pub data View {
+  id: Int,
+  revision: Int,
+  event: Text,
+  entry: format.Flat<Entry>,
+  wind_limit_mps: WindLimit,
+  offset_seconds: Offset?,
+  official_mark: Hundredths,
+  verdict: Verdict,
+  entered_by: Text,
+  entered_at: Moment,
+}
+
+pub View is Json
+
+pub fn Report.view(self) -> View {
+  View {
+    id: @id,
+    revision: @revision,
+    event: @event,
+    entry: format.Flat(@mark.entry),
+    wind_limit_mps: @mark.wind_limit_mps,
+    offset_seconds: @mark.offset_seconds,
+    official_mark: @mark.official_mark,
+    verdict: @mark.verdict,
+    entered_by: @entered_by,
+    entered_at: @entered_at,
+  }
+}
