@@ -30,6 +30,8 @@ fn Decision.is_valid(self) -> Bool {
   if @current is none { @signatures.is_empty() } else { 1 <= @signatures.size <= 2 }
 }
 
+fn Decision.is_certified(self) -> Bool { @signatures.size >= 2 }
+
 // Whoever enters a mark is the first to sign it.
 pub fn Decision.enter(edit self, signer: Signer, mark: Mark) {
   require @current is none
@@ -37,6 +39,37 @@ pub fn Decision.enter(edit self, signer: Signer, mark: Mark) {
   @current = Revision { mark, revision: 1 }
   @signatures = Map()
   @signatures[signer.id] = Signature { capacity: :entered, signed_at: signer.now }
+}
+
+// `seen` is the revision that the signer has read.
+pub fn Decision.countersign(edit self, signer: Signer, seen: Int) {
+  claim succeeds
+    == (old @current is some(current)
+      and current.revision == seen
+      and not (old @signatures).has(signer.id)
+      and (old @signatures).size < 2)
+  claim @current == old @current
+  claim if succeeds {
+    @signatures.has(signer.id) and @signatures.size == (old @signatures).size + 1
+  }
+
+  @check_revision(seen)
+  if @signatures.has(signer.id) {
+    fail error.conflict("you've signed this decision already", code: "already_signed")
+  }
+
+  if @is_certified() {
+    fail error.conflict("it's certified already", code: "already_certified")
+  }
+
+  @signatures[signer.id] = Signature { capacity: :countersigned, signed_at: signer.now }
+}
+
+fn Decision.check_revision(self, seen: Int) {
+  current = @current else fail error.not_found()
+  if current.revision != seen {
+    fail error.conflict("the mark is now at revision {current.revision}", code: "stale_revision")
+  }
 }
 
 // These claims are proved of every change that the program passes to `update`.

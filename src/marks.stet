@@ -1,5 +1,6 @@
-// The routes by which officials enter and read marks.
+// The routes by which officials enter, read and countersign marks.
 import error
+import json { Json }
 import server/db { Page, Tx }
 import server/http { Created }
 import server/owned
@@ -7,7 +8,7 @@ import server/verbs { Verbs }
 import ./access { Official }
 import ./decisions
 import ./judging { Entry, Mark, Terms }
-import ./reports { Report, View }
+import ./reports { Report, Status, View }
 
 // A request that's sent again with the same idempotency-key isn't done twice, and is shown the
 // decision as it then stands.
@@ -15,6 +16,7 @@ pub fn add_routes(edit router: http.Router<Text>) {
   router.read("GET /marks", list_marks)
   router.query("GET /marks/:id", show_mark)
   router.change_then("POST /marks", enter, show_entered)
+  router.change_then("POST /marks/:id/countersign", countersign, find_view)
 }
 
 // The id of the mark that a change wrote, from which its reply is made.
@@ -22,11 +24,15 @@ type Saved = http.Noted<db.NoNote, Int>
 
 fn saved(id: Int) -> Saved { http.Noted { note: (), reply: id } }
 
-data Filter is http.Query { event_id: Int? = none }
+data Filter is http.Query { event_id: Int? = none, status: Status? = none }
 
 fn list_marks(_: Official, filter: Filter, paging: owned.Wanted<200>) -> Page<View> {
   var rows = reports.all()
   if filter.event_id is some(event_id) { rows = rows.where("event_id = {event_id}") }
+  if filter.status is some(status) {
+    rows = rows.where("(countersigner_id is not null) = {status == :certified}")
+  }
+
   page = db.page<Report>(rows, "id", paging.page())
   Page { items: page.items.map(report => report.view()), next: page.next }
 }
@@ -57,5 +63,16 @@ fn enter(official: Official, edit tx: Tx, entry: Entry) -> Saved {
   mark = judge_for_event(edit tx, entry)
   id = decisions.new_id(edit tx)
   decisions.update(edit tx, official, id, (decision, signer) => decision.enter(signer, mark))
+  saved(id)
+}
+
+// The revision that the caller has read.
+data Seen is Json { revision: Int }
+
+fn countersign(official: Official, edit tx: Tx, id: Int, seen: Seen) -> Saved {
+  decisions.update(edit tx, official, id, (decision, signer) => {
+    decision.countersign(signer, seen.revision)
+  })
+
   saved(id)
 }

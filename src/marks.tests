@@ -2,7 +2,9 @@ import keys
 import tasks
 import server/scenarios
 import server/test_db
-import ./scenes { add_jump, add_sprint, entry, joined, referee, try_offset, with_server }
+import ./scenes {
+  add_jump, add_sprint, entry, joined, referee, signed_in, try_countersign, try_offset, with_server,
+}
 
 with scenarios
 with Keys, keys.KeyChecks = scenes.fake_keys()
@@ -117,5 +119,62 @@ test "a retry doesn't enter a mark twice, even if a reply is lost" {
     _ = simulate(only: [:lost_reply], () => ann.post("/marks", entry(jump, legal_jump)))
     expect ann.post("/marks", entry(jump, legal_jump)).status() == 201
     expect ann.get("/marks").int_at("items.size") == 1
+  })
+}
+
+// ## Countersigning
+
+test "a decision is certified once a second official signs it" {
+  with_server(() => {
+    (ann, bo, cy) = (joined("ann"), joined("bo"), joined("cy"))
+    entered = ann.post("/marks", entry(add_jump("Long jump"), legal_jump))
+    id = entered.int_at("id")
+    expect entered.text_at("status") == "pending"
+
+    // Another device doesn't make another official.
+    expect try_countersign(signed_in("ann"), id).text_at("code") == "already_signed"
+    expect bo.get("/marks?status=pending").int_at("items.size") == 1
+    expect bo.get("/marks?status=certified").int_at("items.size") == 0
+
+    signed = try_countersign(bo, id)
+    expect signed.text_at("status") == "certified" and signed.text_at("countersigned_by") == "bo"
+    expect bo.get("/marks?status=pending").int_at("items.size") == 0
+    expect bo.get("/marks?status=certified").int_at("items.size") == 1
+    expect try_countersign(cy, id).text_at("code") == "already_certified"
+    expect try_countersign(cy, id + 1).status() == 404
+  })
+}
+
+test "a second signature doesn't make a rejected mark eligible" {
+  with_server(() => {
+    id = joined("ann").post("/marks", entry(add_jump("Long jump"), `"metres":7.52`)).int_at("id")
+    signed = try_countersign(joined("bo"), id)
+    expect signed.text_at("status") == "certified" and signed.text_at("verdict") == "wind_missing"
+  })
+}
+
+test "a clerk, and a tablet whose session was ended, can't sign" {
+  with_server(() => {
+    (tablet, cleo, jump) = (joined("bo"), joined("cleo", "clerk"), add_jump("Long jump"))
+    id = referee().post("/marks", entry(jump, legal_jump)).int_at("id")
+    _ = signed_in("bo").post("/sessions/end-others", "")
+    for (client, status) in [(cleo, 403), (tablet, 401)] {
+      expect try_countersign(client, id).status() == status
+      expect client.post("/marks", entry(jump, legal_jump)).status() == status
+    }
+  })
+}
+
+test "when two officials countersign at once, only one does" {
+  with_server(() => {
+    id = referee().post("/marks", entry(add_jump("Long jump"), legal_jump)).int_at("id")
+    officials = [joined("ann"), joined("bo")]
+    statuses = simulate(only: [], () => {
+      tasks.map_index(2, i => try_countersign(officials[i], id).status())
+    })
+
+    expect statuses.has(200) and statuses.has(409)
+    expect referee().get("/marks/{id}").text_at("countersigned_by")
+      == if statuses[0] == 200 { "ann" } else { "bo" }
   })
 }

@@ -12,8 +12,21 @@ pub data Report is Row {
   revision: Int,
   event: Text,
   mark: Mark,
+  enterer_id: Text,
   entered_by: Text,
   entered_at: Moment,
+  countersigner_id: Text?,
+  countersigned_by: Text?,
+  countersigned_at: Moment?,
+}
+
+pub type Status = pending | certified
+pub Status is Json
+
+pub fn Report.status(self) -> Status {
+  claim (result == :certified) == (@countersigner_id is some(second) and second != @enterer_id)
+
+  if @countersigner_id is none or @countersigner_id == @enterer_id { :pending } else { :certified }
 }
 
 pub fn all() -> sql.Rows<Report> {
@@ -21,11 +34,16 @@ pub fn all() -> sql.Rows<Report> {
     select mark.id, mark.revision, event.name as event, mark.event_id, mark.athlete, mark.seconds,
       mark.timing, mark.metres, mark.wind_mps, mark.wind_limit_mps, mark.offset_seconds,
       mark.official_mark, mark.verdict,
-      enterer.name as entered_by, entry.signed_at as entered_at
+      entry.official_id as enterer_id, enterer.name as entered_by, entry.signed_at as entered_at,
+      counter.official_id as countersigner_id, countersigner.name as countersigned_by,
+      counter.signed_at as countersigned_at
     from {access.marks()}
     join {access.events()} on event.id = mark.event_id
     join {access.signatures()} entry on entry.mark_id = mark.id and entry.capacity = 'entered'
     join {members_sql.member_names()} enterer on enterer.id = entry.official_id
+    left join {access.signatures()} counter
+      on counter.mark_id = mark.id and counter.capacity = 'countersigned'
+    left join {members_sql.member_names()} countersigner on countersigner.id = counter.official_id
     """
 }
 
@@ -38,8 +56,11 @@ pub data View {
   offset_seconds: Offset?,
   official_mark: Hundredths,
   verdict: Verdict,
+  status: Status,
   entered_by: Text,
   entered_at: Moment,
+  countersigned_by: Text?,
+  countersigned_at: Moment?,
 }
 
 pub View is Json
@@ -54,7 +75,10 @@ pub fn Report.view(self) -> View {
     offset_seconds: @mark.offset_seconds,
     official_mark: @mark.official_mark,
     verdict: @mark.verdict,
+    status: @status(),
     entered_by: @entered_by,
     entered_at: @entered_at,
+    countersigned_by: @countersigned_by,
+    countersigned_at: @countersigned_at,
   }
 }

@@ -63,3 +63,7 @@ pub fn try_offset(by: TestClient, distance_m: Int, seconds: Str) -> Reply {
 pub fn entry(event_id: Int, fields: Str, athlete: Str = "Ada") -> Text {
   "\{\"event_id\":{event_id},\"athlete\":{json.quote(athlete)},{fields}}"
 }
+
+pub fn try_countersign(by: TestClient, id: Int, revision: Int = 1) -> Reply {
+  by.post("/marks/{id}/countersign", json.object().put("revision", revision).finish())
+}
