@@ -23,6 +23,8 @@ expect official_rank == Int(Role.official)
 pub type Official = verbs.HasRole<Text, official_rank>
 pub type Referee = Staff<Text>
 
+pub fn is_referee(official: Official) -> Bool { official.caller.role >= Int(Role.referee) }
+
 // The tablets are shared, so a session that's forgotten on one has to end soon by itself.
 pub const accounts = members_sql.Accounts {
   options: members.Options { lifetime: 24h, idle_timeout: 1h, record_devices: true },

@@ -19,7 +19,7 @@ pub data Signature is Row { capacity: Capacity, signed_at: Moment }
 pub type Decision { current: Revision? = none, signatures: Map<Text, Signature> = Map() }
 
 // Who is changing a decision, and when.
-pub data Signer { id: Text, now: Moment }
+pub data Signer { id: Text, is_referee: Bool, now: Moment }
 
 fn Decision.tables(edit self, edit tables: db_group.Tables) {
   tables.row("mark (id)", edit @current)
@@ -30,13 +30,18 @@ fn Decision.is_valid(self) -> Bool {
   if @current is none { @signatures.is_empty() } else { 1 <= @signatures.size <= 2 }
 }
 
-fn Decision.is_certified(self) -> Bool { @signatures.size >= 2 }
+fn Decision.is_certified(self) -> Bool { @current is not none and @signatures.size >= 2 }
 
 // Whoever enters a mark is the first to sign it.
 pub fn Decision.enter(edit self, signer: Signer, mark: Mark) {
   require @current is none
 
-  @current = Revision { mark, revision: 1 }
+  @begin_revision(signer, Revision { mark, revision: 1 })
+}
+
+// Any earlier signatures were for another mark, so they go.
+fn Decision.begin_revision(edit self, signer: Signer, take revision: Revision) {
+  @current = revision
   @signatures = Map()
   @signatures[signer.id] = Signature { capacity: :entered, signed_at: signer.now }
 }
@@ -65,6 +70,27 @@ pub fn Decision.countersign(edit self, signer: Signer, seen: Int) {
   @signatures[signer.id] = Signature { capacity: :countersigned, signed_at: signer.now }
 }
 
+// Replaces the mark, which then needs a new countersignature.
+pub fn Decision.correct(edit self, signer: Signer, seen: Int, mark: Mark) {
+  claim if succeeds { old @current is some(before) and before.revision == seen }
+  claim if succeeds {
+    @current is some(after) and after.mark == mark and not @is_certified()
+  }
+
+  @check_revision(seen)
+  if @is_certified() and not signer.is_referee {
+    fail error.forbidden("only a referee can correct a certified decision")
+  }
+
+  @begin_revision(signer, Revision { mark, revision: seen + 1 })
+}
+
+pub fn Decision.withdraw(edit self, signer: Signer) {
+  if not signer.is_referee { fail error.forbidden("only a referee can withdraw a mark") }
+  if @current is none { fail error.not_found() }
+  self = Decision {}
+}
+
 fn Decision.check_revision(self, seen: Int) {
   current = @current else fail error.not_found()
   if current.revision != seen {
@@ -88,6 +114,17 @@ fn keep_rules(
     }
   }
 
+  // A revision's number never stands for two marks, so a countersigner signs the one that they
+  // read.
+  claim if succeeds and (old decision).current is some(before) and decision.current is some(after) {
+    after == before or after.revision > before.revision
+  }
+
+  // Only a referee changes a decision that's certified.
+  claim if succeeds and (old decision).is_certified() and not signer.is_referee {
+    decision == old decision
+  }
+
   change(edit decision, signer)
 }
 
@@ -99,7 +136,12 @@ pub fn update(
   id: Int,
   change: pure fn(edit Decision, Signer) fails error.Error,
 ) {
-  signer = Signer { id: official.caller.id, now: Clock.now() }
+  signer = Signer {
+    id: official.caller.id,
+    is_referee: access.is_referee(official),
+    now: Clock.now(),
+  }
+
   key = db_group.key(["{id}"])
   _ = db_group.update(edit tx, key, Decision {}, Decision.tables, Decision.is_valid, decision => {
     keep_rules(edit decision, signer, change)

@@ -1,5 +1,6 @@
-// The routes by which officials enter, read and countersign marks.
+// The routes by which officials enter, read, countersign, correct and withdraw marks.
 import error
+import format
 import json { Json }
 import server/db { Page, Tx }
 import server/http { Created }
@@ -17,6 +18,8 @@ pub fn add_routes(edit router: http.Router<Text>) {
   router.query("GET /marks/:id", show_mark)
   router.change_then("POST /marks", enter, show_entered)
   router.change_then("POST /marks/:id/countersign", countersign, find_view)
+  router.change_then("PUT /marks/:id", correct, find_view)
+  router.change("DELETE /marks/:id", withdraw)
 }
 
 // The id of the mark that a change wrote, from which its reply is made.
@@ -75,4 +78,20 @@ fn countersign(official: Official, edit tx: Tx, id: Int, seen: Seen) -> Saved {
   })
 
   saved(id)
+}
+
+// A whole entry, so that a reading that's left out is missing, and isn't kept from the last one.
+data Correction is Json { revision: Int, entry: format.Flat<Entry> }
+
+fn correct(official: Official, edit tx: Tx, id: Int, correction: Correction) -> Saved {
+  mark = judge_for_event(edit tx, correction.entry.value)
+  decisions.update(edit tx, official, id, (decision, signer) => {
+    decision.correct(signer, correction.revision, mark)
+  })
+
+  saved(id)
+}
+
+fn withdraw(official: Official, edit tx: Tx, id: Int) {
+  decisions.update(edit tx, official, id, (decision, signer) => decision.withdraw(signer))
 }

@@ -3,7 +3,8 @@ import tasks
 import server/scenarios
 import server/test_db
 import ./scenes {
-  add_jump, add_sprint, entry, joined, referee, signed_in, try_countersign, try_offset, with_server,
+  add_jump, add_sprint, entry, joined, referee, signed_in, try_correct, try_countersign, try_offset,
+  with_server,
 }
 
 with scenarios
@@ -176,5 +177,75 @@ test "when two officials countersign at once, only one does" {
     expect statuses.has(200) and statuses.has(409)
     expect referee().get("/marks/{id}").text_at("countersigned_by")
       == if statuses[0] == 200 { "ann" } else { "bo" }
+  })
+}
+
+// ## Correcting and withdrawing
+
+test "a correction is judged afresh, and has to be countersigned as it now stands" {
+  with_server(() => {
+    (ann, bo, jump) = (joined("ann"), joined("bo"), add_jump("Long jump"))
+    id = ann.post("/marks", entry(jump, legal_jump)).int_at("id")
+    expect try_correct(bo, id, 1, jump, `"metres":7.25,"wind":1.0`).status() == 400
+
+    corrected = try_correct(bo, id, 1, jump, `"metres":7.25`)
+    expect corrected.text_at("verdict") == "wind_missing" and corrected.int_at("revision") == 2
+    expect corrected.text_at("status") == "pending" and corrected.text_at("entered_by") == "bo"
+
+    expect try_correct(ann, id, 1, jump, legal_jump).text_at("code") == "stale_revision"
+    expect try_countersign(ann, id, 1).text_at("code") == "stale_revision"
+    expect try_countersign(bo, id, 2).text_at("code") == "already_signed"
+    expect try_countersign(ann, id, 2).text_at("status") == "certified"
+  })
+}
+
+test "only a referee corrects a certified decision, which is then pending again" {
+  with_server(() => {
+    (ann, rita, jump) = (joined("ann"), referee(), add_jump("Long jump"))
+    id = ann.post("/marks", entry(jump, legal_jump)).int_at("id")
+    _ = try_countersign(rita, id)
+    expect try_correct(ann, id, 1, jump, `"metres":8.52,"wind_mps":1.0`).status() == 403
+
+    corrected = try_correct(rita, id, 1, jump, `"metres":7.52,"wind_mps":2.1`)
+    expect corrected.text_at("verdict") == "wind_assisted"
+    expect corrected.text_at("status") == "pending" and not corrected.contains("countersigned_by")
+    expect try_countersign(ann, id, 2).text_at("status") == "certified"
+  })
+}
+
+test "a countersignature that races a correction never lands on the corrected mark" {
+  with_server(() => {
+    (ann, bo, jump) = (joined("ann"), joined("bo"), add_jump("Long jump"))
+    id = ann.post("/marks", entry(jump, legal_jump)).int_at("id")
+    statuses = simulate(only: [], () => tasks.map_index(2, i => {
+      reply = if i == 0 {
+        try_countersign(bo, id)
+      } else {
+        try_correct(ann, id, 1, jump, `"metres":8.52`)
+      }
+
+      reply.status()
+    }))
+
+    shown = ann.get("/marks/{id}")
+    outcome = (statuses[0], statuses[1], shown.text_at("status"), shown.json_at("metres"))
+    expect outcome is (200, 403, "certified", "7.52") | (409, 200, "pending", "8.52")
+  })
+}
+
+test "a referee withdraws a mark, and can then mend its offset" {
+  with_server(() => {
+    (ann, rita, sprint) = (joined("ann"), referee(), add_sprint("100 m", 100))
+    _ = try_offset(rita, 100, "0.42")
+    id = ann.post("/marks", entry(sprint, hand_time)).int_at("id")
+    _ = try_countersign(rita, id)
+    expect ann.delete("/marks/{id}").status() == 403
+    expect rita.delete("/marks/{id}").status() == 204
+    expect rita.delete("/marks/{id}").status() == 404
+    expect ann.get("/marks/{id}").status() == 404
+    expect try_correct(ann, id, 1, sprint, hand_time).status() == 404
+
+    expect try_offset(rita, 100, "0.24").status() == 200
+    expect ann.post("/marks", entry(sprint, hand_time)).json_at("official_mark") == "10.44"
   })
 }

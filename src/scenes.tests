@@ -67,3 +67,7 @@ pub fn entry(event_id: Int, fields: Str, athlete: Str = "Ada") -> Text {
 pub fn try_countersign(by: TestClient, id: Int, revision: Int = 1) -> Reply {
   by.post("/marks/{id}/countersign", json.object().put("revision", revision).finish())
 }
+
+pub fn try_correct(by: TestClient, id: Int, revision: Int, event_id: Int, fields: Str) -> Reply {
+  by.put("/marks/{id}", entry(event_id, "\"revision\":{revision},{fields}"))
+}
