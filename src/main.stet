@@ -11,6 +11,7 @@ import server/members_sql
 import server/session
 import server/session_sql
 import ./access { Role, accounts }
+import ./certified_list
 import ./database
 import ./events
 import ./marks
@@ -22,6 +23,7 @@ fn add_routes(edit router: http.Router<Text>) {
   people.add_routes(edit router)
   events.add_routes(edit router)
   marks.add_routes(edit router)
+  certified_list.add_routes(edit router)
   router.health("/healthz", () => true)
 }
 

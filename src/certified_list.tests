@@ -1,0 +1,75 @@
+import keys
+import server/scenarios { TestClient, anonymous }
+import ./scenes {
+  add_jump, add_sprint, entry, joined, referee, try_correct, try_countersign, try_offset,
+  with_server,
+}
+
+with scenarios
+with Keys, keys.KeyChecks = scenes.fake_keys()
+
+// Returns the rows below the header, each with its cells joined by bars, less the time at its end.
+fn lines_for(clerk: TestClient, query: Str = "") -> List<Text> {
+  rows = csv.rows(clerk.get("/certified.csv{query}").body, ',')
+  rows[1..].map(cells => cells[..cells.size - 1].join("|"))
+}
+
+test "the list has the marks that are both certified and eligible" {
+  with_server(() => {
+    (ann, bo, cleo) = (joined("ann"), joined("bo"), joined("cleo", "clerk"))
+    (sprint, jump) = (add_sprint("100 m", 100), add_jump("Long jump"))
+    _ = try_offset(referee(), 100, "0.24")
+    expect lines_for(cleo).is_empty()
+
+    for body in [
+      entry(jump, `"metres":7.52,"wind_mps":-0.4`),
+      entry(jump, `"metres":7.60`),
+      entry(jump, `"metres":7.70,"wind_mps":2.1`),
+      entry(sprint, `"seconds":10.201,"timing":"hand","wind_mps":2.0`),
+    ] {
+      _ = try_countersign(bo, ann.post("/marks", body).int_at("id"))
+    }
+
+    _ = ann.post("/marks", entry(jump, `"metres":7.80,"wind_mps":0`))  // Nobody countersigns this.
+
+    eligible: List<Text> = [
+      "4|100 m|Ada|10.45|eligible|2.0|2.0|hand|10.201|0.240||ann|bo",
+      "1|Long jump|Ada|7.52|eligible|-0.4|2.0||||7.52|ann|bo",
+    ]
+    rejected: List<Text> = [
+      "2|Long jump|Ada|7.60|wind_missing|NWI|2.0||||7.60|ann|bo",
+      "3|Long jump|Ada|7.70|wind_assisted|2.1|2.0||||7.70|ann|bo",
+    ]
+    expect lines_for(cleo) == eligible
+    expect lines_for(cleo, "?include_rejected=true") == eligible + rejected
+    expect anonymous().get("/certified.csv").status() == 401
+  })
+}
+
+test "a mark leaves the list when it's corrected or withdrawn" {
+  with_server(() => {
+    (ann, rita, jump) = (joined("ann"), referee(), add_jump("Long jump"))
+    id = ann.post("/marks", entry(jump, `"metres":7.52,"wind_mps":0`)).int_at("id")
+    _ = try_countersign(rita, id)
+    _ = try_correct(rita, id, 1, jump, `"metres":7.25,"wind_mps":0`)
+    expect lines_for(rita).is_empty()
+
+    _ = try_countersign(ann, id, 2)
+    expect lines_for(rita) == ["1|Long jump|Ada|7.25|eligible|0.0|2.0||||7.25|rita|ann"]
+    _ = rita.delete("/marks/{id}")
+    expect lines_for(rita).is_empty()
+  })
+}
+
+test "an athlete's name can't add a row or run as a formula" {
+  with_server(() => {
+    (ann, rita, jump) = (joined("ann"), referee(), add_jump("Long jump"))
+    for athlete in ["=1+1", "Zoë \"Z\",\nNg"] {
+      body = entry(jump, `"metres":7.52,"wind_mps":0`, athlete)
+      _ = try_countersign(rita, ann.post("/marks", body).int_at("id"))
+    }
+
+    rows = csv.rows(rita.get("/certified.csv").body, ',')
+    expect rows.map(cells => cells[2]) == ["athlete", "'=1+1", "Zoë \"Z\",\nNg"]
+  })
+}
