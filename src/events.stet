@@ -44,7 +44,7 @@ data NewEvent is Json {
 }
 
 // An event can't be edited, so a signed verdict always agrees with its event's limit.
-fn add_event(referee: Referee, edit tx: Tx, new: NewEvent) -> Created<Event> {
+pub fn add_event(referee: Referee, edit tx: Tx, new: NewEvent) -> Created<Event> {
   error.check(
     (new.kind == :sprint) == (new.distance_m is not none),
     "a sprint needs a distance_m, and a jump has none",
@@ -60,7 +60,7 @@ fn add_event(referee: Referee, edit tx: Tx, new: NewEvent) -> Created<Event> {
   )
 }
 
-fn remove_event(referee: Referee, edit tx: Tx, id: Int) {
+pub fn remove_event(referee: Referee, edit tx: Tx, id: Int) {
   tx.must_change("delete from {access.events_to_edit(referee)} where id = {id}")
 }
 
@@ -72,7 +72,12 @@ fn list_offsets(_: Official, paging: owned.Wanted<500>) -> Page<HandOffset> {
 
 data NewOffset is Json { seconds: Offset }
 
-fn set_offset(referee: Referee, edit tx: Tx, distance_m: Distance, new: NewOffset) -> HandOffset {
+pub fn set_offset(
+  referee: Referee,
+  edit tx: Tx,
+  distance_m: Distance,
+  new: NewOffset,
+) -> HandOffset {
   tx.execute("""
     insert into {access.offsets_to_edit(referee)} (distance_m, seconds)
     values ({distance_m}, {new.seconds})

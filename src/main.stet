@@ -13,10 +13,19 @@ import server/session_sql
 import ./access { Role, accounts }
 import ./certified_list
 import ./database
+import ./decisions
 import ./events
 import ./marks
 import ./people
 import ./sessions
+
+// Only these functions write to the meet's tables, so no route can go round a decision's rules.
+claim never uses Db.write except [
+  decisions.update,
+  events.add_event,
+  events.remove_event,
+  events.set_offset,
+]
 
 fn add_routes(edit router: http.Router<Text>) {
   sessions.add_routes(edit router)

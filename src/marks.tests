@@ -3,15 +3,12 @@ import tasks
 import server/scenarios
 import server/test_db
 import ./scenes {
-  add_jump, add_sprint, entry, joined, referee, signed_in, try_correct, try_countersign, try_offset,
-  with_server,
+  add_jump, add_sprint, entry, hand_time, legal_jump, joined, referee, signed_in, try_correct,
+  try_countersign, try_offset, with_server,
 }
 
 with scenarios
 with Keys, keys.KeyChecks = scenes.fake_keys()
-
-const hand_time: Str = `"seconds":10.2,"timing":"hand","wind_mps":1.0`
-const legal_jump: Str = `"metres":7.52,"wind_mps":1.0`
 
 // ## Entering a mark
 

@@ -59,6 +59,9 @@ pub fn try_offset(by: TestClient, distance_m: Int, seconds: Str) -> Reply {
   by.put("/offsets/{distance_m}", "\{\"seconds\":{seconds}}")
 }
 
+pub const hand_time: Str = `"seconds":10.2,"timing":"hand","wind_mps":1.0`
+pub const legal_jump: Str = `"metres":7.52,"wind_mps":1.0`
+
 // `fields` are the rest of the entry's JSON, as in `"metres":7.52`.
 pub fn entry(event_id: Int, fields: Str, athlete: Str = "Ada") -> Text {
   "\{\"event_id\":{event_id},\"athlete\":{json.quote(athlete)},{fields}}"

@@ -1,0 +1,72 @@
+// Tests of the server as a whole.
+import error
+import keys
+import server/access_test { Customer }
+import server/scenarios
+import server/test_db
+import ./scenes {
+  add_jump, add_sprint, entry, hand_time, legal_jump, joined, referee, try_correct, try_countersign,
+  try_offset, with_server,
+}
+
+with scenarios
+with Keys, keys.KeyChecks = scenes.fake_keys()
+
+fn set_up_team(name: Str) -> Customer {
+  (rita, official, clerk) = (referee(), joined(name), joined("{name} clerk", "clerk"))
+  jump = add_jump("{name} jump")
+  sprint = add_sprint("{name} sprint", 100)
+  _ = try_offset(rita, 100, "0.24")
+  id = rita.post("/marks", entry(sprint, hand_time, name)).int_at("id")
+  _ = try_correct(rita, id, 1, sprint, hand_time)
+  _ = try_countersign(official, id, 2)
+  _ = rita.post("/marks", entry(jump, legal_jump, name))
+  Customer {
+    people: [rita, official, clerk],
+    refused: [
+      (clerk, "/* except /certified.csv /sessions/* /login /logout /join /password /healthz"),
+      (official, "/people/*"),
+      (official, "POST PUT DELETE /events/*"),
+      (official, "PUT /offsets/*"),
+      (official, "DELETE /marks/*"),
+    ],
+  }
+}
+
+// This finds each route by itself, including any that are added later.
+test "each role is kept to its own routes" {
+  set_time_limit(5m)
+  access_test.run(with_server, set_up_team, [:shared("/*")])
+}
+
+test "a correction is saved whole or not at all, whatever fails" {
+  set_time_limit(5m)
+  with_server(() => {
+    (ann, rita, jump) = (joined("ann"), referee(), add_jump("Long jump"))
+    id = ann.post("/marks", entry(jump, legal_jump)).int_at("id")
+    _ = try_countersign(rita, id)
+    reply = simulate(() => try_correct(rita, id, 1, jump, `"metres":8.52`))
+
+    shown = ann.get("/marks/{id}")
+    stored = (shown.json_at("metres"), shown.text_at("status"), shown.text_at("entered_by"))
+    is_corrected = stored is ("8.52", "pending", "rita")
+    expect is_corrected or stored is ("7.52", "certified", "ann")
+    if reply.end is :status(200) { expect is_corrected }
+  })
+}
+
+test "the database itself refuses a wrong verdict, and one official's two signatures" {
+  with_server(() => {
+    _ = referee().post("/marks", entry(add_jump("Long jump"), `"metres":7.52`))
+    with db.Pool = db.new_pool(), Db = test_db.of_scene() {
+      expect db.execute("update mark set verdict = 'eligible'") fails error.Error {
+        cause: :constraint("verdict_follows_wind"),
+        ..,
+      }
+
+      expect db.execute(
+        "insert into signature select mark_id, official_id, 'countersigned', signed_at from signature"
+      ) fails error.Error { cause: :duplicate("signature_pkey"), .. }
+    }
+  })
+}
