@@ -14,13 +14,15 @@ with Keys, keys.KeyChecks = scenes.fake_keys()
 
 fn set_up_team(name: Str) -> Customer {
   (rita, official, clerk) = (referee(), joined(name), joined("{name} clerk", "clerk"))
+  _ = add_jump("{name} spare")  // Only an event without marks can be deleted.
   jump = add_jump("{name} jump")
   sprint = add_sprint("{name} sprint", 100)
   _ = try_offset(rita, 100, "0.24")
   id = rita.post("/marks", entry(sprint, hand_time, name)).int_at("id")
   _ = try_correct(rita, id, 1, sprint, hand_time)
   _ = try_countersign(official, id, 2)
-  _ = rita.post("/marks", entry(jump, legal_jump, name))
+  pending = rita.post("/marks", entry(jump, legal_jump, name)).int_at("id")
+  _ = try_correct(rita, pending, 1, jump, legal_jump)
   Customer {
     people: [rita, official, clerk],
     refused: [
