@@ -4,6 +4,7 @@
 - **Does "up to the next hundredth" move a time that is already a whole hundredth?** We say no: 10.2 + 0.24 is 10.44, and 10.2 + 0.241 is 10.45.
 - **Does the certified list include rejections that two officials have signed?** Not unless the clerk asks for them, so that nobody takes a rejected mark for a record.
 - **Can a hand time be eligible?** The spec converts it and doesn't bar it, so wind alone decides. The list shows how each mark was timed, for a federation that bars them.
+- **What makes two officials different?** Two accounts. The referee is trusted to invite each person once, and the list names both signers.
 - **Does one server hold several meets?** The spec speaks of "the meet database", so each meet has its own.
 
 ## What must always hold
@@ -14,3 +15,18 @@
 5. My signature never stands on a mark that I didn't see, and nobody signs for me.
 6. The clerk's list has every certified, eligible mark, and no other.
 7. Once I end my other sessions, the tablet that I left can do nothing as me.
+
+## Other rules that a user would notice
+- An automatic time has no offset, and is rounded up to the hundredth too.
+- Times and offsets take up to three decimal places, a jump two and wind one. A value with more is refused, and never rounded.
+- A time is at most 24 hours, a jump 1,000 m, a sprint 10,000 m and an offset 0 to 60 s. A reading is within 99.9 m/s of calm, and a limit within 9.9. An athlete's or an event's name has up to 200 characters.
+- A jump isn't timed, so one that's sent with `timing` is refused.
+- A rejected mark is kept and countersigned like any other. In the CSV a missing reading is `NWI`, since a spreadsheet takes a blank for 0.
+- Any official may correct a pending mark, as when its reading turns up. Only a referee may correct a certified one, which is then pending again.
+- A correction replaces the earlier values, and withdrawing a mark deletes it. No history is kept.
+- An event can't be edited, and can be deleted only while it has no marks. To change an offset, first withdraw the hand times at its distance.
+- The list can be downloaded at any time, and has what's certified at that moment, in the order of events and then of entry.
+- A session ends after an hour without use, or 24 hours after signing in. Ending one leaves the signatures that it made.
+- An invitation lasts a week. Inviting someone again before they join replaces their code.
+- Nobody can reset another's password, since they could then sign as them. Someone who forgets theirs is disabled, and invited under a new name.
+- Disabling an account is final, and leaves its signatures. A referee can't be disabled.

@@ -1,3 +1,63 @@
 # Record Eligibility Certifier
 
-An HTTP service on Postgres, with which a track meet's officials decide which marks can stand as records.
+An HTTP service with which a track meet's officials decide which marks can stand as records. One official enters a sprint or a horizontal jump with its wind reading, the service gives its verdict, a second official countersigns, and the records clerk downloads the certified list. Each meet has its own Postgres database (14 or later).
+
+## Running it
+
+    stet build
+    export REFEREE_NAME=rita REFEREE_PASSWORD='choose a long secret'
+    kit/bin/with-database tmp/main
+
+That serves http://127.0.0.1:8080 on a development database in data/. For a real meet, build with `stet release`, set `DATABASE_URL`, and serve it behind HTTPS with its names in `HOSTS`. `HOST` and `PORT` say where it listens. The referee's account is made at the first start, and starting with another name adds another referee.
+
+In a second shell, take one mark from the track to the list:
+
+    call() { curl -s "127.0.0.1:8080$2" -H "Authorization: Bearer $1" --json "$3" ${4:+-X $4}; }
+    field() { python3 -c "import json, sys; print(json.load(sys.stdin)['$1'])"; }
+
+    rita=$(call '' /login '{"name": "rita", "password": "choose a long secret"}' | field token)
+    call $rita /events '{"name": "100 m", "kind": "sprint", "distance_m": 100, "wind_limit_mps": 2.0}'
+    call $rita /offsets/100 '{"seconds": 0.24}' PUT
+
+    code=$(call $rita /people '{"name": "ann", "role": "official"}' | field code)
+    call '' /join '{"code": "'$code'", "password": "only ann knows this"}'
+    ann=$(call '' /login '{"name": "ann", "password": "only ann knows this"}' | field token)
+
+    call $ann /marks '{"event_id": 1, "athlete": "Ada", "seconds": 10.2, "timing": "hand", "wind_mps": 1.8}'
+    call $rita /marks/1/countersign '{"revision": 1}'
+    curl -s 127.0.0.1:8080/certified.csv -H "Authorization: Bearer $rita"
+
+## Routes
+A referee may do all that an official may, and an official all that a clerk may.
+
+| Route | Who | What it takes, or does |
+|-|-|-|
+| `POST /login` | anyone | `name`, `password`. Gives a bearer `token` |
+| `POST /join` | anyone | an invitation's `code`, and a `password` |
+| `POST /logout`, `GET /sessions` | clerk | ends this session, or lists the caller's |
+| `POST /sessions/end-others` | clerk | ends all of the caller's other sessions |
+| `POST /password` | clerk | `old_password`, `password`. Ends all their sessions, and gives a new `token` |
+| `GET /certified.csv` | clerk | the certified, eligible marks. `?include_rejected=true` adds certified rejections |
+| `GET /events`, `GET /offsets` | official | the meet's set-up |
+| `POST /marks` | official | `event_id`, `athlete`, `wind_mps` if there's a reading, and either `metres`, or `seconds` and `timing` (`automatic` or `hand`). Signs it as the caller |
+| `GET /marks`, `GET /marks/:id` | official | filter the list by `event_id`, or by `status` (`pending` or `certified`) |
+| `POST /marks/:id/countersign` | official | the `revision` that the caller has read |
+| `PUT /marks/:id` | official | that `revision`, and a whole new entry. The caller's signature replaces all earlier ones |
+| `DELETE /marks/:id` | referee | withdraws a mark |
+| `POST /events`, `DELETE /events/:id` | referee | `name`, `kind` (`sprint` or `jump`), `wind_limit_mps`, and a sprint's `distance_m` |
+| `PUT /offsets/:distance_m` | referee | the `seconds` to add to a hand time at that distance |
+| `POST /people` | referee | `name`, `role` (`official` or `clerk`). Gives a `code` to hand over |
+| `GET /people`, `POST /people/:id/disable` | referee | lists the accounts, or shuts one out |
+
+A mark's `verdict` is `eligible`, `wind_assisted` or `wind_missing`, and its `official_mark` is the converted time or the distance. Wind is in metres per second, to one place, and a headwind is negative. Lists of marks, events and offsets come in pages: pass a reply's `next` as `?after=`. Send an `Idempotency-Key` header with a mark, so that a retry doesn't enter it twice. `GET /healthz` is for a load balancer.
+
+## What's proved
+- A mark without a wind reading is never eligible. One with a reading is eligible exactly when that is at most the limit it's judged by.
+- A hand time becomes the first whole hundredth that isn't below the time plus the offset. It's never faster than the same automatic time, and a slower hand time never overtakes a faster one with the same offset. Without an offset it's refused.
+- A countersignature is accepted exactly when it's for the current revision, from someone who hasn't signed it, and the decision lacks its second signature. A decision is shown as certified exactly when it has two different signers.
+- No change to a decision adds a signature other than its maker's, or alters the mark while someone else's signature stays on it. Only a referee's change alters a certified one.
+- A row is written to the clerk's list only if it has two different signers and, unless rejections were asked for, a legal wind reading.
+
+## What's only tested or checked
+- Tested: finding an event's limit and offset, saving and reading back marks and signatures, that the list leaves no mark out, what its cells and the replies say, who the caller is and which routes each role may use, and ending sessions. The tests include officials acting at once, lost replies, crashes, and a meet of 1,000 marks on the built server.
+- Checked by the database on every write: a verdict agrees with its wind reading, an official signs a mark only once, and an offset doesn't change while hand times rely on it.
