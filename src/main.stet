@@ -3,6 +3,7 @@
 import cores
 import settings
 import server/account
+import server/auth
 import server/config
 import server/db { Db }
 import server/http
@@ -26,6 +27,9 @@ claim never uses Db.write except [
   events.remove_event,
   events.set_offset,
 ]
+
+// No other route may vouch for someone without their password, since it could then sign as them.
+claim never uses auth.any_sign_in_as except [sessions.end_other_sessions]
 
 fn add_routes(edit router: http.Router<Text>) {
   sessions.add_routes(edit router)

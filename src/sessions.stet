@@ -1,11 +1,14 @@
 // Signing in and out, and ending the sessions that were left open on other devices.
+import error
 import json { Json }
 import server/account { Password }
-import server/db { Tx }
+import server/auth
+import server/db
 import server/http { Anyone, NoLimit, Request, Response, SignedIn }
 import server/members
 import server/members_sql
 import server/rules
+import server/session_sql
 import server/verbs { Verbs }
 import ./access { Role, accounts }
 
@@ -17,7 +20,7 @@ pub fn add_routes(edit router: http.Router<Text>) {
 
   router.write("POST /logout", log_out)
   router.read("GET /sessions", list_sessions)
-  router.change_after("POST /sessions/end-others", find_other_sessions, end_sessions, key: :ignored)
+  router.write("POST /sessions/end-others", end_other_sessions)
 }
 
 data Credentials is Json { name: Text, password: Password }
@@ -50,18 +53,30 @@ fn list_sessions(caller: SignedIn<Text>, request: Request) -> Sessions {
   Sessions { items: members_sql.list_sessions(request, rules.caller(caller), accounts) }
 }
 
-// The library can't list sessions inside a transaction, so this runs just before `end_sessions`.
-fn find_other_sessions(
-  caller: SignedIn<Text>,
-  take _: http.CallKey,
-  request: Request,
-) -> List<Text> {
-  list_sessions(caller, request).items.filter(each => not each.is_current).map(each => each.id)
-}
-
 data Ended is Json { ended: Int }
 
-fn end_sessions(caller: SignedIn<Text>, edit tx: Tx, ids: List<Text>) -> Ended {
-  for id in ids { members.end_session(edit tx, caller.id, id, accounts) }
-  Ended { ended: ids.size }
+// This doesn't go by the list of sessions, which leaves out one whose idle hour has just run out.
+// A request that's already under way can still renew that one.
+fn end_other_sessions(caller: SignedIn<Text>, request: Request) -> Ended {
+  ended = list_sessions(caller, request).items.count(each => not each.is_current)
+  owner = as_verified(caller)
+  db.transaction(tx => {
+    // This names no session. It's here to wait for the caller's writes that are under way, which
+    // `end_others` doesn't do, so that none of them lands after the reply.
+    members.end_session(edit tx, caller.id, "", accounts)
+    session_sql.end_others(edit tx, request, owner, accounts.sessions())
+  })
+
+  Ended { ended }
+}
+
+// `end_others` asks for this, and server/members only makes one from a password. It's safe to vouch
+// for a caller who is signed in, as long as no session is begun from the result.
+fn as_verified(caller: SignedIn<Text>) -> auth.VerifiedUser {
+  identity = auth.any_sign_in_as(caller.id) else panic("a member's id is a valid name")
+  match members_sql.account_of(caller.id) {
+    :found(stamp, _, _) => identity.with_stamp(stamp.hash)
+    :unknown => fail error.new(401)
+    :down => fail error.new(503)
+  }
 }

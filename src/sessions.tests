@@ -1,7 +1,11 @@
 import json
 import keys
-import server/scenarios { kill, start, wait }
-import ./scenes { joined, password_of, signed_in, try_login, with_server }
+import tasks
+import server/scenarios { Reply, TestClient, kill, start, wait }
+import ./scenes {
+  add_jump, entry, joined, legal_jump, password_of, referee, signed_in, try_countersign, try_login,
+  with_server,
+}
 
 with scenarios
 with Keys, keys.KeyChecks = scenes.fake_keys()
@@ -18,18 +22,18 @@ test "a phone ends its owner's other sessions, and nobody else's" {
   with_server(() => {
     (tablets, phone, bo) = ([joined("ann"), signed_in("ann")], signed_in("ann"), joined("bo"))
     expect phone.get("/sessions").int_at("items.size") == 3
-    expect phone.post("/sessions/end-others", "").int_at("ended") == 2
+    expect try_end_others(phone).int_at("ended") == 2
 
     kill()
     start([])
     for tablet in tablets {
       expect tablet.get("/sessions").status() == 401
-      expect tablet.post("/sessions/end-others", "").status() == 401
+      expect try_end_others(tablet).status() == 401
     }
 
     expect phone.get("/sessions").int_at("items.size") == 1
     expect bo.get("/sessions").int_at("items.size") == 1
-    expect phone.post("/sessions/end-others", "").int_at("ended") == 0
+    expect try_end_others(phone).int_at("ended") == 0
   })
 }
 
@@ -67,5 +71,144 @@ test "a new password needs the old one, and ends the old sessions" {
     expect tablet.get("/sessions").status() == 401
     expect try_login("ann", password_of("ann")).status() == 401
     expect try_login("ann", "a fresh secret").status() == 200
+  })
+}
+
+test "a phone stays signed in when it ends the others, even under a new password" {
+  with_server(() => {
+    first = joined("ann")
+    phone = first.with_login(first.post("/password", password_change(password_of("ann"))))
+
+    // Sending the same idempotency key again doesn't replay the first reply.
+    for _ in 0..2 {
+      tablet = first.with_login(try_login("ann", "a fresh secret"))
+      expect try_end_others(phone.with_header("idempotency-key", "k")).int_at("ended") == 1
+      expect is_signed_in(phone) and not is_signed_in(tablet)
+    }
+  })
+}
+
+// ## Ending other sessions while something else happens
+
+fn try_end_others(by: TestClient) -> Reply { by.post("/sessions/end-others", "") }
+
+fn is_signed_in(client: TestClient) -> Bool {
+  status = client.get("/sessions").status()
+  expect status is 200 | 401
+  status == 200
+}
+
+// A request that the database held up for too long gets a 503, which asks for it to be sent again.
+fn until_answered(send: fn() -> Reply) -> Reply {
+  loop {
+    reply = send()
+    if reply.end is not :status(503) { return reply }
+    wait(1s)
+  }
+}
+
+test "once the phone is answered, the tablet is out, and no signature of its can still land" {
+  set_time_limit(5m)
+
+  // In the second case, the tablet's request renews a session that's about to expire, and the phone
+  // calls just after it would have.
+  (idle_time, phone_delay) = each((0s, 0s), (1h - 500ms, 1s))
+  with_server(() => {
+    id = referee().post("/marks", entry(add_jump("Long jump"), legal_jump)).int_at("id")
+    (phone, tablet) = (joined("ann"), signed_in("ann"))
+    wait(idle_time / 2)
+    expect is_signed_in(phone)
+    wait(idle_time / 2)
+
+    replies = simulate(only: [:slow], () => tasks.map_index(2, i => {
+      if i == 0 { return until_answered(() => try_countersign(tablet, id)) }
+      wait(phone_delay)
+      expect until_answered(() => try_end_others(phone)).status() == 200
+      until_answered(() => phone.get("/marks/{id}"))
+    }))
+
+    status = phone.get("/marks/{id}").text_at("status")
+    expect replies[1].text_at("status") == status
+
+    // A 500 says that the signature was saved, but that the reply couldn't be read back.
+    expect (replies[0].status(), status) is (200 | 500, "certified") | (401, "pending")
+    expect not is_signed_in(tablet)
+  })
+}
+
+test "a request that the tablet had begun to send does nothing" {
+  // The library drops a body that took several seconds before its handler starts, with a 503.
+  (sending_time, refusal) = each((2s, 401), (10s, 503))
+  with_server(() => {
+    (tablet, phone) = (joined("ann").with_slow_body(sending_time), signed_in("ann"))
+    jump = add_jump("Long jump")
+    id = referee().post("/marks", entry(jump, legal_jump)).int_at("id")
+    before = phone.get("/marks").body
+    statuses = tasks.map_index(5, i => match i {
+      0 => try_countersign(tablet, id).status()
+      1 => tablet.post("/marks", entry(jump, legal_jump)).status()
+      2 => tablet.post("/password", password_change(password_of("ann"))).status()
+      3 => tablet.post("/sessions/end-others", "\{ }").status()
+      else => {
+        wait(100ms)
+        try_end_others(phone).status()
+      }
+    })
+
+    expect statuses == [refusal, refusal, refusal, refusal, 200]
+    expect phone.get("/marks").body == before
+    expect try_login("ann", password_of("ann")).status() == 200
+  })
+}
+
+test "when the phone and the tablet end each other at once, only one is left" {
+  set_time_limit(5m)
+  with_server(() => {
+    devices = [joined("ann"), signed_in("ann")]
+    statuses =
+      simulate(only: [], () => tasks.map_index(2, i => try_end_others(devices[i]).status()))
+    expect (statuses[0], statuses[1], is_signed_in(devices[0]), is_signed_in(devices[1])) is (
+      200,
+      401,
+      true,
+      false,
+    ) | (401, 200, false, true)
+  })
+}
+
+test "the other sessions all end or none does, whatever fails" {
+  set_time_limit(5m)
+  with_server(() => {
+    (tablets, phone) = ([joined("ann"), signed_in("ann")], signed_in("ann"))
+    reply = simulate(() => try_end_others(phone))
+    left = tablets.count(tablet => is_signed_in(tablet))
+    expect left == 0 or (left == 2 and reply.end is not :status(200))
+    expect reply.end is not :status(401)
+
+    expect try_end_others(phone).int_at("ended") == left
+    expect not tablets.any(tablet => is_signed_in(tablet))
+  })
+}
+
+test "when the tablet changes the password as the phone ends it, only one succeeds" {
+  set_time_limit(5m)
+  with_server(() => {
+    (tablet, phone) = (joined("ann"), signed_in("ann"))
+    replies = simulate(only: [:slow], () => tasks.map_index(2, i => until_answered(() => {
+      if i == 0 {
+        tablet.post("/password", password_change(password_of("ann")))
+      } else {
+        try_end_others(phone)
+      }
+    })))
+
+    has_changed = try_login("ann", "a fresh secret").status() == 200
+    expect try_login("ann", password_of("ann")).status() == if has_changed { 401 } else { 200 }
+
+    // The library gives 403 if the session ends while it checks the old password, and 500 if it has
+    // saved the new one but can't begin a session.
+    outcome = (replies[0].status(), replies[1].status(), has_changed)
+    expect outcome is (401 | 403, 200, false) | (200 | 500, 401, true)
+    expect is_signed_in(phone) != has_changed and not is_signed_in(tablet)
   })
 }
