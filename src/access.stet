@@ -27,7 +27,12 @@ pub fn is_referee(official: Official) -> Bool { official.caller.role >= Int(Role
 
 // The tablets are shared, so a session that's forgotten on one has to end soon by itself.
 pub const accounts = members_sql.Accounts {
-  options: members.Options { lifetime: 24h, idle_timeout: 1h, record_devices: true },
+  options: members.Options {
+    lifetime: 24h,
+    idle_timeout: 1h,
+    max_sessions_per_member: 20,
+    record_devices: true,
+  },
 }
 
 // ## Tables

@@ -1,8 +1,8 @@
 import keys
 import server/scenarios { TestClient, anonymous }
 import ./scenes {
-  add_jump, add_sprint, entry, joined, referee, try_correct, try_countersign, try_offset,
-  with_server,
+  add_jump, add_sprint, entry, joined, legal_jump, referee, try_correct, try_countersign,
+  try_disable, try_offset, with_server,
 }
 
 with scenarios
@@ -58,6 +58,24 @@ test "a mark leaves the list when it's corrected or withdrawn" {
     expect lines_for(rita) == ["1|Long jump|Ada|7.25|eligible|0.0|2.0||||7.25|rita|ann"]
     _ = rita.delete("/marks/{id}")
     expect lines_for(rita).is_empty()
+  })
+}
+
+test "signatures stay on the list when their signers sign out or are disabled" {
+  with_server(() => {
+    (ann, bo, rita, jump) = (joined("ann"), joined("bo"), referee(), add_jump("Long jump"))
+    ids = List.filled_by(2, _ => ann.post("/marks", entry(jump, legal_jump)).int_at("id"))
+    _ = try_countersign(bo, ids[0])
+    certified: List<Text> = ["1|Long jump|Ada|7.52|eligible|1.0|2.0||||7.52|ann|bo"]
+
+    for signer in [ann, bo] { expect signer.post("/logout", "").status() == 204 }
+    expect lines_for(rita) == certified
+    for name in ["ann", "bo"] { expect try_disable(rita, name).status() == 204 }
+    expect lines_for(rita) == certified
+
+    // A first signature still counts toward a decision that's certified later.
+    _ = try_countersign(rita, ids[1])
+    expect lines_for(rita) == certified + ["2|Long jump|Ada|7.52|eligible|1.0|2.0||||7.52|ann|rita"]
   })
 }
 

@@ -1,6 +1,9 @@
 import keys
-import server/scenarios { anonymous }
-import ./scenes { try_invite, joined, password_of, referee, try_join, try_login, with_server }
+import server/scenarios { anonymous, kill, start, wait }
+import ./scenes {
+  joined, password_of, referee, signed_in, try_disable, try_invite, try_join, try_login,
+  with_server,
+}
 
 with scenarios
 with Keys, keys.KeyChecks = scenes.fake_keys()
@@ -49,13 +52,53 @@ test "an invitation that was lost can be made again" {
   })
 }
 
+test "an invitation lasts a week" {
+  with_server(() => {
+    codes = ["ann", "bo"].map(name => try_invite(referee(), name, "official").text_at("code"))
+    wait(24h * 7 - 1m)
+    expect try_join(codes[0], password_of("ann")).status() == 204
+    wait(2m)
+    expect try_join(codes[1], password_of("bo")).status() == 403
+    expect try_login("bo", password_of("bo")).status() == 401
+  })
+}
+
 test "someone who is disabled is signed out, and kept out" {
   with_server(() => {
     (ann, rita) = (joined("ann"), referee())
-    expect rita.post("/people/{rita.get("/people").text_at("items.1.id")}/disable", "").status()
-      == 204
+    expect try_disable(rita, "ann").status() == 204
     expect ann.get("/people").status() == 401
     expect try_login("ann", password_of("ann")).status() == 403
     expect rita.get("/people").json_at("items.1.is_disabled") == "true"
+  })
+}
+
+test "a new invitation doesn't undo a disabling, whether or not they had joined" {
+  with_server(() => {
+    (rita, _) = (referee(), joined("ann"))
+    code = try_invite(rita, "bo", "official").text_at("code")
+    for name in ["ann", "bo"] {
+      expect try_disable(rita, name).status() == 204
+      expect try_invite(rita, name, "official").status() == 409
+    }
+
+    expect try_join(code, password_of("bo")).status() == 403
+    expect try_login("ann", password_of("ann")).status() == 403
+    expect try_login("bo", password_of("bo")).status() == 401
+  })
+}
+
+test "a referee can't be disabled or replaced, by themselves or by another referee" {
+  with_server(() => {
+    kill()
+    start(["REFEREE_NAME=rob", "REFEREE_PASSWORD={password_of("rob")}"])
+    for by in [referee(), signed_in("rob")] {
+      expect try_disable(by, "rita").text_at("code") == "outranked"
+      expect try_invite(by, "rita", "official").status() == 409
+    }
+
+    for name in ["rita", "rob"] {
+      expect try_login(name, password_of(name)).text_at("role") == "referee"
+    }
   })
 }

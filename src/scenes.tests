@@ -44,6 +44,17 @@ pub fn joined(name: Str, role: Str = "official") -> TestClient {
   signed_in(name)
 }
 
+pub fn try_disable(by: TestClient, name: Str) -> Reply {
+  people = referee().get("/people")
+  for index in 0..people.int_at("items.size") {
+    if people.text_at("items.{index}.name") == name {
+      return by.post("/people/{people.text_at("items.{index}.id")}/disable", "")
+    }
+  }
+
+  panic("nobody has that name")
+}
+
 // These return the event's id.
 pub fn add_sprint(name: Str, distance_m: Int, wind_limit_mps: WindLimit = 2.0) -> Int {
   event = json.object().put("name", name).put("kind", "sprint").put("distance_m", distance_m)

@@ -10,6 +10,14 @@ import ./scenes {
 with scenarios
 with Keys, keys.KeyChecks = scenes.fake_keys()
 
+fn try_end_others(by: TestClient) -> Reply { by.post("/sessions/end-others", "") }
+
+fn is_signed_in(client: TestClient) -> Bool {
+  status = client.get("/sessions").status()
+  expect status is 200 | 401
+  status == 200
+}
+
 test "the first referee comes from the settings" {
   with_server(() => {
     expect try_login("rita", password_of("rita")).text_at("role") == "referee"
@@ -57,6 +65,34 @@ test "a session ends after an hour without use" {
   })
 }
 
+test "a session in steady use ends 24 hours after signing in" {
+  with_server(() => {
+    tablet = joined("ann")
+    for _ in 0..24 {
+      wait(59m)
+      expect is_signed_in(tablet)
+    }
+
+    wait(23m)  // It's now a minute short of 24 hours.
+    expect is_signed_in(tablet)
+    wait(2m)
+    expect not is_signed_in(tablet)
+  })
+}
+
+test "an official's 21st session ends the one that has gone unused for longest" {
+  with_server(() => {
+    (bo, oldest, least_used) = (joined("bo"), joined("ann"), signed_in("ann"))
+    wait(5m)
+    others = List.filled_by(18, _ => signed_in("ann"))
+    expect oldest.get("/sessions").int_at("items.size") == 20
+
+    expect signed_in("ann").get("/sessions").int_at("items.size") == 20
+    expect not is_signed_in(least_used)
+    expect (others + [oldest, bo]).all(client => is_signed_in(client))
+  })
+}
+
 fn password_change(old_password: Str) -> Text {
   json.object().put("old_password", old_password).put("password", "a fresh secret").finish()
 }
@@ -89,14 +125,6 @@ test "a phone stays signed in when it ends the others, even under a new password
 }
 
 // ## Ending other sessions while something else happens
-
-fn try_end_others(by: TestClient) -> Reply { by.post("/sessions/end-others", "") }
-
-fn is_signed_in(client: TestClient) -> Bool {
-  status = client.get("/sessions").status()
-  expect status is 200 | 401
-  status == 200
-}
 
 // A request that the database held up for too long gets a 503, which asks for it to be sent again.
 fn until_answered(send: fn() -> Reply) -> Reply {
