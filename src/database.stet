@@ -80,5 +80,17 @@ pub Migrations is db.Schema {
         """,
       message: "Hand times have been converted with that offset, so withdraw them first.",
     ),
+    // A check passes if it's null, so this one says `is true`.
+    db.step(
+      "official_mark_follows_entry",
+      """
+        alter table mark add constraint official_mark_follows_entry check ((case
+          when timing = 'hand' then
+            metres is null and official_mark = ceil((seconds + offset_seconds) * 100) / 100
+          when timing = 'automatic' then
+            metres is null and offset_seconds is null and official_mark = ceil(seconds * 100) / 100
+          else seconds is null and offset_seconds is null and official_mark = metres end) is true)
+        """,
+    ).ignorable(),
   ]
 }

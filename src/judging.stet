@@ -35,6 +35,13 @@ pub type Mark {
 }
   claim (@verdict == :wind_missing) == (@entry.wind_mps is none)
   claim (@verdict == :eligible) == (@entry.wind_mps is some(wind) and wind <= @wind_limit_mps)
+  claim (@offset_seconds is not none) == (@entry.timing == :hand)
+  claim match (@entry.seconds, @entry.timing, @entry.metres) {
+    (some(time), some(_), none) =>
+      is_rounded_up(@official_mark, time.units + (@offset_seconds else 0).units)
+    (none, none, some(metres)) => @official_mark == metres
+    else => false
+  }
 
 pub Mark is Row
 

@@ -1,9 +1,7 @@
 // Tests of the server as a whole.
-import error
 import keys
 import server/access_test { Customer }
 import server/scenarios
-import server/test_db
 import ./scenes {
   add_jump, add_sprint, entry, hand_time, legal_jump, joined, referee, try_correct, try_countersign,
   try_offset, with_server,
@@ -54,21 +52,5 @@ test "a correction is saved whole or not at all, whatever fails" {
     is_corrected = stored is ("8.52", "pending", "rita")
     expect is_corrected or stored is ("7.52", "certified", "ann")
     if reply.end is :status(200) { expect is_corrected }
-  })
-}
-
-test "the database itself refuses a wrong verdict, and one official's two signatures" {
-  with_server(() => {
-    _ = referee().post("/marks", entry(add_jump("Long jump"), `"metres":7.52`))
-    with db.Pool = db.new_pool(), Db = test_db.of_scene() {
-      expect db.execute("update mark set verdict = 'eligible'") fails error.Error {
-        cause: :constraint("verdict_follows_wind"),
-        ..,
-      }
-
-      expect db.execute(
-        "insert into signature select mark_id, official_id, 'countersigned', signed_at from signature"
-      ) fails error.Error { cause: :duplicate("signature_pkey"), .. }
-    }
   })
 }

@@ -1,0 +1,81 @@
+// The database's own rules, tried with statements that no route would send.
+import error
+import keys
+import sql
+import server/db { Db }
+import server/scenarios
+import server/test_db
+import ./scenes {
+  add_jump, add_sprint, entry, hand_time, legal_jump, referee, try_offset, with_server,
+}
+
+with scenarios
+with Keys, keys.KeyChecks = scenes.fake_keys()
+
+// Mark 1 is a hand time, mark 2 an automatic time and mark 3 a jump.
+fn enter_one_of_each() {
+  (rita, sprint, jump) = (referee(), add_sprint("100 m", 100), add_jump("Long jump"))
+  _ = try_offset(rita, 100, "0.24")
+  automatic_time = `"seconds":10.201,"timing":"automatic","wind_mps":1.0`
+  for body in [entry(sprint, hand_time), entry(sprint, automatic_time), entry(jump, legal_jump)] {
+    expect rita.post("/marks", body).status() == 201
+  }
+}
+
+test "the database itself refuses a wrong verdict, and one official's two signatures" {
+  with_server(() => {
+    _ = referee().post("/marks", entry(add_jump("Long jump"), `"metres":7.52`))
+    with db.Pool = db.new_pool(), Db = test_db.of_scene() {
+      expect db.execute("update mark set verdict = 'eligible'") fails error.Error {
+        cause: :constraint("verdict_follows_wind"),
+        ..,
+      }
+
+      expect db.execute(
+        "insert into signature select mark_id, official_id, 'countersigned', signed_at from signature"
+      ) fails error.Error { cause: :duplicate("signature_pkey"), .. }
+    }
+  })
+}
+
+test "the database refuses an official mark that doesn't follow from what was entered" {
+  with_server(() => {
+    enter_one_of_each()
+    changes: List<sql.Statement> = [
+      "update mark set official_mark = 10.43 where id = 1",
+      "update mark set official_mark = 10.45 where id = 1",
+      "update mark set seconds = 10.201 where id = 1",
+      "update mark set offset_seconds = null, official_mark = 10.2 where id = 1",
+      "update mark set official_mark = 10.20 where id = 2",
+      "update mark set offset_seconds = 0.24 where id = 2",
+      "update mark set timing = null where id = 2",
+      "update mark set metres = 7.52 where id = 1",
+      "update mark set metres = 7.52 where id = 2",
+      "update mark set official_mark = 7.53 where id = 3",
+      "update mark set metres = null where id = 3",
+      "update mark set seconds = 10.2 where id = 3",
+    ]
+    with db.Pool = db.new_pool(), Db = test_db.of_scene() {
+      for change in changes {
+        expect db.execute(change) fails error.Error {
+          cause: :constraint("official_mark_follows_entry"),
+          ..,
+        }
+      }
+    }
+  })
+}
+
+test "a wrong mark that got past the database is never shown" {
+  with_server(() => {
+    enter_one_of_each()
+    with db.Pool = db.new_pool(), Db = test_db.of_scene() {
+      _ = db.execute("alter table mark drop constraint official_mark_follows_entry")
+      _ = db.execute("update mark set official_mark = 10.43 where id = 1")
+    }
+
+    for path in ["/marks", "/marks/1", "/certified.csv"] {
+      expect referee().get(path).status() == 500
+    }
+  })
+}
