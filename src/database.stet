@@ -92,5 +92,27 @@ pub Migrations is db.Schema {
           else seconds is null and offset_seconds is null and official_mark = metres end) is true)
         """,
     ).ignorable(),
+    // No proof sees which event and offset a query finds, so the database checks those.
+    db.step("index_event_by_distance", "create index event_by_distance on event (distance_m)"),
+    db_rules.always(
+      "mark_suits_its_event",
+      "mark",
+      """
+        exists (
+          select 1 from event
+          where event.id = mark.event_id and event.wind_limit_mps = mark.wind_limit_mps
+            and (event.kind = 'jump') = (mark.timing is null))
+        """,
+    ).ignorable(),
+    db_rules.always(
+      "offset_is_for_its_distance",
+      "mark",
+      """
+        offset_seconds is null or offset_seconds = (
+          select hand_offset.seconds
+          from event join hand_offset on hand_offset.distance_m = event.distance_m
+          where event.id = mark.event_id)
+        """,
+    ).ignorable(),
   ]
 }

@@ -79,3 +79,34 @@ test "a wrong mark that got past the database is never shown" {
     }
   })
 }
+
+test "the database refuses a mark with another event's limit, or another distance's offset" {
+  with_server(() => {
+    enter_one_of_each()
+    _ = add_sprint("Decathlon 100 m", 100, 4.0)  // event 3
+    _ = add_sprint("200 m", 200)                 // event 4
+    _ = add_sprint("60 m", 60)                   // event 5, which has no offset
+    _ = try_offset(referee(), 200, "0.14")
+    changes: List<(sql.Statement, Str)> = [
+      ("update mark set wind_limit_mps = 4.0 where id = 1", "mark_suits_its_event"),
+      ("update mark set event_id = 3 where id = 1", "mark_suits_its_event"),
+      ("update mark set event_id = 2 where id = 2", "mark_suits_its_event"),
+      ("update mark set event_id = 1 where id = 3", "mark_suits_its_event"),
+      ("update event set wind_limit_mps = 0.5 where id = 2", "mark_suits_its_event"),
+      (
+        "update mark set offset_seconds = 0.14, official_mark = 10.34 where id = 1",
+        "offset_is_for_its_distance",
+      ),
+      ("update mark set event_id = 4 where id = 1", "offset_is_for_its_distance"),
+      ("update mark set event_id = 5 where id = 1", "offset_is_for_its_distance"),
+      ("update event set distance_m = 200 where id = 1", "offset_is_for_its_distance"),
+      ("delete from hand_offset where distance_m = 100", "offset_is_for_its_distance"),
+    ]
+    with db.Pool = db.new_pool(), Db = test_db.of_scene() {
+      for (change, rule) in changes {
+        refusal = ("{db.execute(change)} rows changed") catch e { "{e.reason}" }
+        expect refusal == "it broke the rule {rule}"
+      }
+    }
+  })
+}
