@@ -4,6 +4,7 @@ import server/db
 import server/http { Response, SignedIn }
 import server/sheets
 import server/verbs { Verbs }
+import ./athletics { Hundredths, Timing, Verdict, Wind }
 import ./reports { Report }
 
 pub fn add_routes(edit router: http.Router<Text>) { router.read("GET /certified.csv", download) }
@@ -12,25 +13,44 @@ data Wanted is http.Query { include_rejected: Bool = false }
 
 fn download(_: SignedIn<Text>, wanted: Wanted) -> Response {
   claim before write_line(_, report) { is_listed(report, wanted.include_rejected) }
+  claim before write_listed(_, _, include_rejected) { include_rejected == wanted.include_rejected }
 
   var sheet = csv.Writer.for_people(',', Column.all.map(column => column.format))
   sheet.write_row(Column.all.map(column => column.name))
   db.each_batch(
     "select * from {reports.all()} report order by event_id, id",
     (batch: List<Report>) => {
-      for report in batch {
-        if is_listed(report, wanted.include_rejected) { write_line(edit sheet, report) }
-      }
+      // No batch is skipped or cut short.
+      claim write_listed.calls.size == 1
+      claim before write_listed(_, written, _) { written == batch }
+
+      write_listed(edit sheet, batch, wanted.include_rejected)
     },
   )
 
   sheets.download("certified.csv", sheet)
 }
 
+// The rule as the spec gives it, which goes by the signers and the reading, and not by a verdict.
+spec fn belongs_on_list(report: Report, include_rejected: Bool) -> Bool {
+  has_two_signers = report.countersigner_id is some(second) and second != report.enterer_id
+  is_legal = report.mark.entry.wind_mps is some(wind) and wind <= report.mark.wind_limit_mps
+  has_two_signers and (is_legal or include_rejected)
+}
+
+fn write_listed(edit sheet: csv.Writer, batch: [Report], include_rejected: Bool) {
+  // Each mark that belongs on the list is written once, in order, and nothing else is.
+  spec due = batch.filter(report => belongs_on_list(report, include_rejected))
+  claim write_line.calls.size == due.size
+  claim before write_line(_, report) { due.get(write_line.calls.size) == some(report) }
+
+  for report in batch {
+    if is_listed(report, include_rejected) { write_line(edit sheet, report) }
+  }
+}
+
 fn is_listed(report: Report, include_rejected: Bool) -> Bool {
-  spec has_two_signers = report.countersigner_id is some(second) and second != report.enterer_id
-  spec is_legal = report.mark.entry.wind_mps is some(wind) and wind <= report.mark.wind_limit_mps
-  claim result == (has_two_signers and (is_legal or include_rejected))
+  claim result == belongs_on_list(report, include_rejected)
 
   report.status() == :certified and (report.mark.verdict == :eligible or include_rejected)
 }
@@ -53,10 +73,42 @@ table Column       | format: csv.ColumnFormat {
 }
 
 fn write_line(edit sheet: csv.Writer, report: Report) {
+  claim csv.Writer.write_row.calls.size == 1
+  claim before csv.Writer.write_row(_, cells) {
+    cells.size == Column.all.size
+      and every at, column in Column.all { cells[at] == cell(report, column) }
+  }
+
   sheet.write_row(Column.all.map(column => cell(report, column)))
 }
 
+type Thousandths = Decimal(3)
+
+// Says that reading `text` gives the report's own value. So no digit is lost, and a value that's
+// missing never reads as a number.
+spec fn reads_back(text: Str, report: Report, column: Column) -> Bool {
+  (mark, entry) = (report.mark, report.mark.entry)
+  match column {
+    :id => text.to_int() == report.id
+    :event => text == report.event
+    :athlete => text == entry.athlete
+    :official_mark => Hundredths.read(text) == mark.official_mark
+    :verdict => Verdict.from_name(text) == mark.verdict
+    :wind_mps => Wind.read(text) == entry.wind_mps and not text.is_empty()
+    :wind_limit_mps => Wind.read(text) == mark.wind_limit_mps
+    :timing => Timing.from_name(text) == entry.timing
+    :seconds => Thousandths.read(text)?.units == entry.seconds?.units
+    :offset_seconds => Thousandths.read(text)?.units == mark.offset_seconds?.units
+    :metres => Hundredths.read(text) == entry.metres
+    :entered_by => text == report.entered_by
+    :countersigned_by => text == (report.countersigned_by else "")
+    :certified_at => text == if report.countersigned_at is some(at) { "{at}" } else { "" }
+  }
+}
+
 fn cell(report: Report, column: Column) -> Text {
+  claim reads_back(result, report, column)
+
   (mark, entry) = (report.mark, report.mark.entry)
   match column {
     :id => "{report.id}"
