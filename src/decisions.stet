@@ -32,9 +32,19 @@ fn Decision.is_valid(self) -> Bool {
 
 fn Decision.is_certified(self) -> Bool { @current is not none and @signatures.size >= 2 }
 
+// Says that `signer` has just put `mark` forward, and that nobody else has signed it.
+spec fn is_newly_entered(decision: Decision, signer: Signer, mark: Mark) -> Bool {
+  decision.current is some(current)
+    and current.mark == mark
+    and decision.signatures.size == 1
+    and decision.signatures.get(signer.id)
+      == Signature { capacity: :entered, signed_at: signer.now }
+}
+
 // Whoever enters a mark is the first to sign it.
 pub fn Decision.enter(edit self, signer: Signer, mark: Mark) {
   require @current is none
+  claim is_newly_entered(self, signer, mark)
 
   @begin_revision(signer, Revision { mark, revision: 1 })
 }
@@ -58,6 +68,10 @@ pub fn Decision.countersign(edit self, signer: Signer, seen: Int) {
     @signatures.has(signer.id) and @signatures.size == (old @signatures).size + 1
   }
 
+  claim if succeeds {
+    @signatures.get(signer.id) == Signature { capacity: :countersigned, signed_at: signer.now }
+  }
+
   @check_revision(seen)
   if @signatures.has(signer.id) {
     fail error.conflict("you've signed this decision already", code: "already_signed")
@@ -72,10 +86,11 @@ pub fn Decision.countersign(edit self, signer: Signer, seen: Int) {
 
 // Replaces the mark, which then needs a new countersignature.
 pub fn Decision.correct(edit self, signer: Signer, seen: Int, mark: Mark) {
-  claim if succeeds { old @current is some(before) and before.revision == seen }
-  claim if succeeds {
-    @current is some(after) and after.mark == mark and not @is_certified()
-  }
+  claim succeeds
+    == (old @current is some(before)
+      and before.revision == seen
+      and (signer.is_referee or (old @signatures).size < 2))
+  claim if succeeds { is_newly_entered(self, signer, mark) and not @is_certified() }
 
   @check_revision(seen)
   if @is_certified() and not signer.is_referee {
@@ -86,6 +101,9 @@ pub fn Decision.correct(edit self, signer: Signer, seen: Int, mark: Mark) {
 }
 
 pub fn Decision.withdraw(edit self, signer: Signer) {
+  claim succeeds == (signer.is_referee and old @current is not none)
+  claim if succeeds { @current is none and @signatures.is_empty() }
+
   if not signer.is_referee { fail error.forbidden("only a referee can withdraw a mark") }
   if @current is none { fail error.not_found() }
   self = Decision {}
@@ -125,6 +143,11 @@ fn keep_rules(
     decision == old decision
   }
 
+  // Only a referee makes a mark disappear.
+  claim if succeeds and (old decision).current is not none and not signer.is_referee {
+    decision.current is not none
+  }
+
   change(edit decision, signer)
 }
 
@@ -136,6 +159,12 @@ pub fn update(
   id: Int,
   change: pure fn(edit Decision, Signer) fails error.Error,
 ) {
+  // A change is made in its caller's name and with their rank.
+  claim before keep_rules(_, signer, _) {
+    signer.id == official.caller.id
+      and signer.is_referee == (official.caller.role >= Int(access.Role.referee))
+  }
+
   signer = Signer {
     id: official.caller.id,
     is_referee: access.is_referee(official),

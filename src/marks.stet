@@ -7,7 +7,7 @@ import server/http { Created }
 import server/owned
 import server/verbs { Verbs }
 import ./access { Official }
-import ./decisions
+import ./decisions { Decision }
 import ./judging { Entry, Mark, Terms }
 import ./reports { Report, Status, View }
 
@@ -53,6 +53,8 @@ fn show_entered(official: Official, edit tx: Tx, id: Int) -> Created<View>? {
 }
 
 fn judge_for_event(edit tx: Tx, entry: Entry) -> Mark {
+  claim if succeeds { result.entry == entry }
+
   terms = tx.one<Terms>("""
     select event.kind, event.wind_limit_mps, hand_offset.seconds as offset_seconds
     from {access.events()}
@@ -63,6 +65,9 @@ fn judge_for_event(edit tx: Tx, entry: Entry) -> Mark {
 }
 
 fn enter(official: Official, edit tx: Tx, entry: Entry) -> Saved {
+  // What's signed is what was sent, so a reading that's missing stays missing.
+  claim before Decision.enter(_, _, mark) { mark.entry == entry }
+
   mark = judge_for_event(edit tx, entry)
   id = decisions.new_id(edit tx)
   decisions.update(edit tx, official, id, (decision, signer) => decision.enter(signer, mark))
@@ -73,6 +78,8 @@ fn enter(official: Official, edit tx: Tx, entry: Entry) -> Saved {
 data Seen is Json { revision: Int }
 
 fn countersign(official: Official, edit tx: Tx, id: Int, seen: Seen) -> Saved {
+  claim before Decision.countersign(_, _, revision) { revision == seen.revision }
+
   decisions.update(edit tx, official, id, (decision, signer) => {
     decision.countersign(signer, seen.revision)
   })
@@ -84,6 +91,10 @@ fn countersign(official: Official, edit tx: Tx, id: Int, seen: Seen) -> Saved {
 data Correction is Json { revision: Int, entry: format.Flat<Entry> }
 
 fn correct(official: Official, edit tx: Tx, id: Int, correction: Correction) -> Saved {
+  claim before Decision.correct(_, _, revision, mark) {
+    revision == correction.revision and mark.entry == correction.entry.value
+  }
+
   mark = judge_for_event(edit tx, correction.entry.value)
   decisions.update(edit tx, official, id, (decision, signer) => {
     decision.correct(signer, correction.revision, mark)
