@@ -1,0 +1,240 @@
+// Runs generated meets through the server and through a plain model, and compares all that each
+// shows. The model is written from SPEC.md and NOTES.md, and shares no code with the server.
+import csv
+import json
+import keys
+import server/scenarios { Reply, TestClient }
+import ./athletics { Wind }
+import ./scenes {
+  add_jump, add_sprint, entry, joined, referee, try_correct, try_countersign, try_offset,
+  with_server,
+}
+
+with scenarios
+with Keys, keys.KeyChecks = scenes.fake_keys()
+
+// The model counts wind in tenths, times and offsets in thousandths, and jumps in hundredths.
+
+// Two events share a distance and two a limit, so a mark that's given the wrong one's terms shows.
+table Event | id: Int | distance_m: Int? | limit: Int {
+  dash      | 1       | 100              | 20
+  long_jump | 2       | none             | 20
+  furlong   | 3       | 200              | 15
+  decathlon | 4       | 100              | 40
+}
+
+type Official = ann | bo | rita  // Rita is the referee.
+type Reading = Int where -2 <= it <= 41
+type Amount = Int where 9_990 <= it <= 10_010
+data Attempt { event: Event, amount: Amount, is_by_hand: Bool, wind: Reading? }
+
+// A step names its mark by a position, which wraps around.
+type Step =
+  | enter(by: Official, attempt: Attempt)
+  | countersign(by: Official, position: u8, is_stale: Bool)
+  | correct(by: Official, position: u8, is_stale: Bool, attempt: Attempt)
+  | withdraw(by: Official, position: u8)
+  | set_offset(is_for_200_m: Bool, thousandths: u8)
+
+type Steps = List<Step> where it.size <= 12
+
+data Mark { id: Int, revision: Int, attempt: Attempt, signers: List<Official> }
+data Meet { marks: List<Mark> = [], offsets: Map<Int, Int> = Map() }
+
+fn decimal(units: Int, places: Int) -> Text {
+  (sign, scale) = (if units < 0 { "-" } else { "" }, 10.pow(places))
+  "{sign}{units.abs() / scale}.{(units.abs() % scale).zero_pad(places)}"
+}
+
+// Returns the distance whose offset it needs, if it's a hand time.
+fn Attempt.hand_distance(self) -> Int? {
+  if @is_by_hand { @event.distance_m } else { none }
+}
+
+fn Attempt.timing(self) -> Str {
+  if @is_by_hand { "hand" } else { "automatic" }
+}
+
+fn Attempt.fields(self) -> Text {
+  measured = if @event == :long_jump {
+    "\"metres\":{decimal(@amount, 2)}"
+  } else {
+    "\"seconds\":{decimal(@amount, 3)},\"timing\":\"{@timing()}\""
+  }
+
+  if @wind is some(wind) { "{measured},\"wind_mps\":{decimal(wind, 1)}" } else { measured }
+}
+
+fn Attempt.verdict(self) -> Str {
+  wind = @wind else return "wind_missing"
+  if wind > @event.limit { "wind_assisted" } else { "eligible" }
+}
+
+fn Meet.lacks_offset(self, attempt: Attempt) -> Bool {
+  attempt.hand_distance() is some(distance) and not @offsets.has(distance)
+}
+
+// Returns what both the list and a reply have to say of a mark. A value that it lacks is left out.
+fn Meet.facts(self, mark: Mark) -> Map<Text, Text> {
+  attempt = mark.attempt
+  var facts = Map<Text, Text>()
+  facts["id"] = "{mark.id}"
+  facts["event"] = attempt.event.name
+  facts["athlete"] = "athlete {attempt.amount}"
+  facts["verdict"] = attempt.verdict()
+  facts["wind_limit_mps"] = decimal(attempt.event.limit, 1)
+  facts["entered_by"] = mark.signers[0].name
+  if mark.signers.get(1) is some(second) { facts["countersigned_by"] = second.name }
+  if attempt.wind is some(wind) { facts["wind_mps"] = decimal(wind, 1) }
+  if attempt.event == :long_jump {
+    facts["metres"] = decimal(attempt.amount, 2)
+    facts["official_mark"] = decimal(attempt.amount, 2)
+    return facts
+  }
+
+  var time: Int = attempt.amount
+  if attempt.hand_distance() is some(distance) {
+    offset = @offsets.get(distance) else panic("a hand time is only taken once it has an offset")
+    facts["offset_seconds"] = decimal(offset, 3)
+    time += offset
+  }
+
+  while time % 10 != 0 { time += 1 }
+  facts["seconds"] = decimal(attempt.amount, 3)
+  facts["timing"] = attempt.timing()
+  facts["official_mark"] = decimal(time / 10, 2)
+  facts
+}
+
+// Sends the step to the server, expects the status that the model gives, and updates the model.
+fn Meet.take_step(edit self, step: Step, clients: [TestClient]) {
+  match step {
+    :enter(by, attempt) => {
+      body = entry(attempt.event.id, attempt.fields(), "athlete {attempt.amount}")
+      reply = clients[Int(by)].post("/marks", body)
+      if is_done(reply, if @lacks_offset(attempt) { 409 } else { 201 }) {
+        @marks.push(Mark { id: reply.int_at("id"), revision: 1, attempt, signers: [by] })
+      }
+    }
+    :countersign(by, position, is_stale) => {
+      edit mark = @marks[wrapped(@marks, position) else return]
+      reply =
+        try_countersign(clients[Int(by)], mark.id, mark.revision - if is_stale { 1 } else { 0 })
+      is_refused = is_stale or mark.signers.has(by) or mark.signers.size == 2
+      if is_done(reply, if is_refused { 409 } else { 200 }) { mark.signers.push(by) }
+    }
+    :correct(by, position, is_stale, attempt) => {
+      at = wrapped(@marks, position) else return
+      mark = @marks[at]
+      status = if is_stale or @lacks_offset(attempt) {
+        409
+      } else if mark.signers.size == 2 and by != :rita {
+        403
+      } else {
+        200
+      }
+
+      revision = mark.revision - if is_stale { 1 } else { 0 }
+      fields = "\"revision\":{revision},{attempt.fields()}"
+      body = entry(attempt.event.id, fields, "athlete {attempt.amount}")
+      if is_done(clients[Int(by)].put("/marks/{mark.id}", body), status) {
+        @marks[at] = Mark { id: mark.id, revision: revision + 1, attempt, signers: [by] }
+      }
+    }
+    :withdraw(by, position) => {
+      at = wrapped(@marks, position) else return
+      reply = clients[Int(by)].delete("/marks/{@marks[at].id}")
+      if is_done(reply, if by == :rita { 204 } else { 403 }) { @marks.remove(at) }
+    }
+    :set_offset(is_for_200_m, thousandths) => {
+      (distance, offset) = (if is_for_200_m { 200 } else { 100 }, Int(thousandths))
+      is_in_use = @marks.any(mark => mark.attempt.hand_distance() == distance)
+      is_refused = is_in_use and @offsets.get(distance) != offset
+      reply = try_offset(clients[Int(Official.rita)], distance, decimal(offset, 3))
+      if is_done(reply, if is_refused { 409 } else { 200 }) { @offsets[distance] = offset }
+    }
+  }
+}
+
+fn wrapped(marks: [Mark], position: u8) -> Int? {
+  if marks.is_empty() { none } else { Int(position) % marks.size }
+}
+
+fn is_done(reply: Reply, status: Int) -> Bool {
+  expect reply.status() == status
+  status < 300
+}
+
+fn Meet.expect_shown(self, official: TestClient) {
+  shown = json.parse(official.get("/marks").body)
+  expect shown.at("items").items().count() == @marks.size
+  for at, mark in @marks {
+    var expected = @facts(mark), actual = Map<Text, Text>()
+    expected["event_id"] = "{mark.attempt.event.id}"
+    expected["revision"] = "{mark.revision}"
+    expected["status"] = if mark.signers.size == 2 { "certified" } else { "pending" }
+    for member in shown.at("items").item(at).entries() {
+      (name, value) = (member.name, member.value)
+      if not name.ends_with("_at") { actual[name] = value.as_text() else value.json() }
+    }
+
+    expect actual == expected
+  }
+}
+
+fn Meet.expect_listed(self, clerk: TestClient, include_rejected: Bool) {
+  rows = csv.rows(clerk.get("/certified.csv?include_rejected={include_rejected}").body, ',')
+  listed = @marks
+    .filter(mark => mark.signers.size == 2)
+    .filter(mark => include_rejected or mark.attempt.verdict() == "eligible")
+    .sorted_by(mark => mark.attempt.event.id)
+  expect rows.size == listed.size + 1
+  for at, mark in listed {
+    var expected = @facts(mark), actual = Map<Text, Text>()
+    if mark.attempt.wind is none { expected["wind_mps"] = "NWI" }
+    for column, name in rows[0] {
+      cell = rows[at + 1][column]
+      if not cell.is_empty() and name != "certified_at" { actual[name] = cell }
+    }
+
+    expect actual == expected
+  }
+}
+
+// Generated steps seldom get as far as a second signature, so each meet opens with a certified mark
+// in every event, entered in reverse order, and one that's pending.
+test "the server agrees with a plain model" (
+  opening: [Attempt; 4],
+  pending: Attempt,
+  steps: Steps,
+) {
+  set_time_limit(5m)
+  with_server(() => {
+    (clients, clerk) = ([joined("ann"), joined("bo"), referee()], joined("cleo", "clerk"))
+    for event in Event.all {
+      limit = Wind.units(event.limit)
+      expect event.id
+        == if event.distance_m is some(distance) {
+          add_sprint(event.name, distance, limit)
+        } else {
+          add_jump(event.name)
+        }
+    }
+
+    var meet = Meet {}
+    meet.take_step(:set_offset(false, 240), clients)
+    for at, event in Event.all.reversed() {
+      meet.take_step(:enter(:ann, Attempt { ..opening[at], event }), clients)
+      meet.take_step(:countersign(:bo, u8(meet.marks.size - 1), false), clients)
+    }
+
+    meet.take_step(:enter(:bo, pending), clients)
+    for step in steps {
+      meet.take_step(step, clients)
+      meet.expect_listed(clerk, include_rejected: false)
+    }
+
+    meet.expect_shown(clients[0])
+    for include_rejected in [false, true] { meet.expect_listed(clerk, include_rejected) }
+  })
+}
