@@ -79,6 +79,17 @@ test "signatures stay on the list when their signers sign out or are disabled" {
   })
 }
 
+test "a download is whole or is refused, whatever fails" {
+  set_time_limit(5m)
+  with_server(() => {
+    (ann, rita, jump) = (joined("ann"), referee(), add_jump("Long jump"))
+    _ = try_countersign(rita, ann.post("/marks", entry(jump, legal_jump)).int_at("id"))
+    whole = rita.get("/certified.csv").body
+    reply = simulate(() => rita.get("/certified.csv"))
+    if reply.end is :status(200) { expect reply.body == whole }
+  })
+}
+
 test "an athlete's name can't add a row or run as a formula" {
   with_server(() => {
     (ann, rita, jump) = (joined("ann"), referee(), add_jump("Long jump"))

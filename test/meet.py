@@ -15,7 +15,7 @@ from decimal import ROUND_CEILING, Decimal
 
 PORT = int(os.environ["PORT"])
 PASSWORD = "a password for this test"
-OFFSET = Decimal("0.245")
+OFFSETS = {100: Decimal("0.245"), 200: Decimal("60.000")}
 MARKS = 1000
 
 
@@ -57,53 +57,86 @@ def join(referee, name, role):
     return log_in(name)
 
 
-def random_entry(rng, event_id):
+def add_event(referee, number, distance_m, limit):
+    name = "🏁" * 199 + str(number)  # the longest name allowed
+    kind = "sprint" if distance_m else "jump"
+    event = dict(name=name, kind=kind, distance_m=distance_m, wind_limit_mps=Decimal(limit))
+    return {**event, "id": post(referee, "/events", **event)["id"]}
+
+
+def random_entry(rng, event):
+    entry = {
+        "event_id": event["id"],
+        "athlete": "🏃" * 196 + f"{rng.randrange(10_000):04}",  # the longest name allowed
+        "wind_mps": rng.choice([None, *(Decimal(n).scaleb(-1) for n in (-999, 0, 19, 20, 21, 999))]),
+    }
+    if event["kind"] == "jump":
+        return {**entry, "metres": Decimal(rng.choice([1, 100_000, rng.randint(600, 900)])).scaleb(-2)}
     return {
-        "event_id": event_id,
-        "athlete": "🏃" * 200,  # the longest name allowed
-        "seconds": Decimal(rng.choice([1, 86_400_000, rng.randint(9_500, 12_000)])) / 1000,
+        **entry,
+        "seconds": Decimal(rng.choice([1, 86_400_000, rng.randint(9_500, 12_000)])).scaleb(-3),
         "timing": rng.choice(["hand", "automatic"]),
-        "wind_mps": rng.choice([None, *(Decimal(n) / 10 for n in (-999, 0, 19, 20, 21, 999))]),
     }
 
 
-def official_time(entry):
-    exact = entry["seconds"] + (OFFSET if entry["timing"] == "hand" else 0)
-    return str(exact.quantize(Decimal("0.01"), ROUND_CEILING))
+def expected_row(event, entry, countersigned):
+    wind, limit = entry["wind_mps"], event["wind_limit_mps"]
+    offset = OFFSETS[event["distance_m"]] if entry.get("timing") == "hand" else None
+    exact = entry.get("metres") or entry["seconds"] + (offset or 0)
+    row = {
+        "id": countersigned["id"],
+        "event": event["name"],
+        "athlete": entry["athlete"],
+        "official_mark": exact.quantize(Decimal("0.01"), ROUND_CEILING),
+        "verdict": "wind_missing" if wind is None else "eligible" if wind <= limit else "wind_assisted",
+        "wind_mps": "NWI" if wind is None else wind,
+        "wind_limit_mps": limit,
+        "timing": entry.get("timing"),
+        "seconds": entry.get("seconds"),
+        "offset_seconds": offset,
+        "metres": entry.get("metres"),
+        "entered_by": "ann",
+        "countersigned_by": "rita",
+        "certified_at": countersigned["countersigned_at"],
+    }
+    return {name: "" if value is None else str(value) for name, value in row.items()}
+
+
+def download(token, path):
+    return list(csv.DictReader(io.StringIO(send(token, "GET", path))))
 
 
 server = start()
 try:
     rita = log_in("rita")
     ann, cleo = join(rita, "ann", "official"), join(rita, "cleo", "clerk")
-    send(rita, "PUT", "/offsets/100", {"seconds": OFFSET})
-    event = post(rita, "/events", name="🏁" * 200, kind="sprint", distance_m=100, wind_limit_mps=2.0)
+    for distance_m, seconds in OFFSETS.items():
+        send(rita, "PUT", f"/offsets/{distance_m}", {"seconds": seconds})
+    terms = [(100, "2.0"), (None, "2.0"), (200, "1.9"), (100, "4.0")]
+    events = [add_event(rita, number, *each) for number, each in enumerate(terms)]
 
     rng = random.Random(1)
-    marks = [(random_entry(rng, event["id"]), rng.random() < 0.8) for _ in range(MARKS)]
+    marks = [(event, random_entry(rng, event), rng.random() < 0.8) for event in rng.choices(events, k=MARKS)]
 
+    # Returns the mark's place on the list and its row, if it's certified.
     def record(mark):
-        entry, is_countersigned = mark
+        event, entry, is_countersigned = mark
         mark_id = post(ann, "/marks", **entry)["id"]
         if is_countersigned:
-            post(rita, f"/marks/{mark_id}/countersign", revision=1)
-        return mark_id
+            countersigned = post(rita, f"/marks/{mark_id}/countersign", revision=1)
+            return (event["id"], mark_id), expected_row(event, entry, countersigned)
 
     with ThreadPoolExecutor(8) as tablets:
-        ids = list(tablets.map(record, marks))
+        certified = [row for _, row in sorted(filter(None, tablets.map(record, marks)))]
 
     # Marks, signatures and sessions all outlast a kill.
     server.kill()
     server.wait()
     server = start()
 
-    expected = sorted(
-        (mark_id, official_time(entry))
-        for mark_id, (entry, is_countersigned) in zip(ids, marks)
-        if is_countersigned and entry["wind_mps"] is not None and entry["wind_mps"] <= 2
-    )
-    rows = csv.DictReader(io.StringIO(send(cleo, "GET", "/certified.csv")))
-    assert [(int(row["id"]), row["official_mark"]) for row in rows] == expected
+    # With names this long, the server reads the list in many batches.
+    assert download(cleo, "/certified.csv") == [row for row in certified if row["verdict"] == "eligible"]
+    assert download(cleo, "/certified.csv?include_rejected=true") == certified
     assert len(json.loads(send(ann, "GET", "/marks"))["items"]) == 200
 finally:
     server.kill()
