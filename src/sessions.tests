@@ -1,10 +1,11 @@
 import json
 import keys
 import tasks
-import server/scenarios { Reply, TestClient, kill, start, wait }
+import server/scenarios { Reply, TestClient, anonymous, kill, start, wait }
+import server/two_worlds
 import ./scenes {
-  add_jump, entry, joined, legal_jump, password_of, referee, signed_in, try_countersign, try_login,
-  with_server,
+  add_jump, entry, joined, legal_jump, password_of, referee, signed_in, try_correct,
+  try_countersign, try_login, with_server,
 }
 
 with scenarios
@@ -121,6 +122,19 @@ test "a phone stays signed in when it ends the others, even under a new password
       expect try_end_others(phone.with_header("idempotency-key", "k")).int_at("ended") == 1
       expect is_signed_in(phone) and not is_signed_in(tablet)
     }
+  })
+}
+
+test "nobody else, even a referee, can tell where an official is signed in" {
+  set_time_limit(5m)
+  two_worlds.run(with_server, worlds => {
+    (ann, outsiders) = (joined("ann"), [referee(), joined("bo"), anonymous()])
+    jump = add_jump("Long jump")
+    id = ann.post("/marks", entry(jump, legal_jump)).int_at("id")
+    _ = worlds.secretly(owner: ann, outsiders, () => try_login("ann", password_of("ann")))
+
+    // The search can't make up a correction by itself.
+    for at, outsider in outsiders { _ = try_correct(outsider, id, at + 1, jump, legal_jump) }
   })
 }
 
