@@ -6,7 +6,8 @@ import server/db { Db }
 import server/scenarios
 import server/test_db
 import ./scenes {
-  add_jump, add_sprint, entry, hand_time, legal_jump, referee, try_offset, with_server,
+  add_jump, add_sprint, entry, hand_time, joined, legal_jump, referee, try_countersign, try_offset,
+  with_server,
 }
 
 with scenarios
@@ -34,6 +35,18 @@ test "the database itself refuses a wrong verdict, and one official's two signat
       expect db.execute(
         "insert into signature select mark_id, official_id, 'countersigned', signed_at from signature"
       ) fails error.Error { cause: :duplicate("signature_pkey"), .. }
+    }
+  })
+}
+
+test "the database refuses a third signature" {
+  with_server(() => {
+    id = joined("ann").post("/marks", entry(add_jump("Long jump"), legal_jump)).int_at("id")
+    _ = try_countersign(joined("bo"), id)
+    with db.Pool = db.new_pool(), Db = test_db.of_scene() {
+      expect db.execute(
+        "insert into signature select {id}, id, 'countersigned', now() from st_member where name = 'rita'"
+      ) fails error.Error { cause: :duplicate("signature_mark_id_capacity_key"), .. }
     }
   })
 }

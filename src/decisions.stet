@@ -173,6 +173,12 @@ pub fn update(
 
   key = db_group.key(["{id}"])
   _ = db_group.update(edit tx, key, Decision {}, Decision.tables, Decision.is_valid, decision => {
+    // What's saved is what `keep_rules` made of what was loaded.
+    claim before keep_rules(loaded, _, _) { loaded == old decision }
+    claim if succeeds {
+      any keep_rules(changed, _, _) returned _ { changed == decision }
+    }
+
     keep_rules(edit decision, signer, change)
   })
 }
