@@ -27,6 +27,7 @@
 - An event can't be edited, and can be deleted only while it has no marks. To change an offset, first withdraw the hand times at its distance.
 - The list can be downloaded at any time, and has what's certified at that moment, in the order of events and then of entry.
 - A session ends after an hour without use, or 24 hours after signing in. Ending one leaves the signatures that it made.
+- If a tablet is saving a signature just as its session is ended, either that's refused, or it's saved before the phone gets its answer.
 - A person has at most 20 sessions. Signing in once more ends the one that has gone unused for longest, without notice.
 - An invitation lasts a week. Inviting someone again before they join replaces their code.
 - Nobody can reset another's password, since they could then sign as them. Someone who forgets theirs is disabled, and invited under a new name.

@@ -54,10 +54,27 @@ A mark's `verdict` is `eligible`, `wind_assisted` or `wind_missing`, and its `of
 ## What's proved
 - A mark without a wind reading is never eligible. One with a reading is eligible exactly when that is at most the limit it's judged by.
 - A hand time becomes the first whole hundredth that isn't below the time plus the offset. It's never faster than the same automatic time, and a slower hand time never overtakes a faster one with the same offset. Without an offset it's refused.
+- Every mark that the program holds has the official mark that follows from its own time and offset, or for a jump from its own length. Only a hand time has an offset.
+- An entry or a correction is signed with the very values that the request held, and then has its maker's signature alone.
 - A countersignature is accepted exactly when it's for the current revision, from someone who hasn't signed it, and the decision lacks its second signature. A decision is shown as certified exactly when it has two different signers.
-- No change to a decision adds a signature other than its maker's, or alters the mark while someone else's signature stays on it. Only a referee's change alters a certified one.
-- A row is written to the clerk's list only if it has two different signers and, unless rejections were asked for, a legal wind reading.
+- A decision takes a correction exactly when that's for the current revision, and is a referee's if the decision is certified. A mark is removed only by a referee, who can always withdraw it.
+- No change to a decision adds a signature other than its caller's, or alters the mark while someone else's signature stays on it. Only a referee's change alters a certified one.
+- Of the marks that the database returns for the clerk's list, exactly those with two different signers and, unless rejections were asked for, a legal wind reading are written, once each and in order.
+- Each cell of a mark's row is handed to the CSV writer with that mark's own value. Its numbers read back exactly, and a missing reading is neither a number nor a blank.
 
-## What's only tested or checked
-- Tested: finding an event's limit and offset, saving and reading back marks and signatures, that the list leaves no mark out, what its cells and the replies say, who the caller is and which routes each role may use, and ending sessions. The tests include officials acting at once, lost replies, crashes, and a meet of 1,000 marks on the built server.
-- Checked by the database on every write: a verdict agrees with its wind reading, an official signs a mark only once, and an offset doesn't change while hand times rely on it.
+The proofs stop at the database and at the libraries. They don't say which rows a query finds or a write saves, or that a request was read rightly and came from whom it claims. Where one says that something is accepted, that's by the decision's own rules, and it's only tested that the route lets it through. None is about sessions or accounts.
+
+## What's checked as it runs
+- The database refuses a commit, from any program, in which:
+  - a verdict disagrees with its wind reading, or an official mark with its time and offset, or a jump's length
+  - a mark's limit isn't its own event's, or its offset isn't the one for that event's distance
+  - a jump has a time, or a sprint has none
+  - an official signs a mark twice, or a mark has a third signature
+  - an offset changes while hand times rely on it.
+- A mark's verdict and official mark are checked again whenever it's read. If one is wrong, the request fails, and the mark isn't shown.
+
+## What's only tested
+- That a valid mark is saved and read back, that the list's query finds every mark, the list's headings and escaping, and what the replies say. Generated meets are compared with a plain model, and a meet of 1,000 marks on the built server with a list that's worked out separately.
+- Officials acting at once, lost replies and crashes, on entries, signatures, corrections and the download.
+- Who the caller is, which routes each role may use, how long sessions and invitations last, the limit on sessions, disabling, and that nobody else can tell where an official is signed in.
+- Ending other sessions. That includes a tablet that countersigns, uploads, changes the password or ends the phone's session at the same moment, one whose idle hour is just running out, and a fault at each step.
