@@ -4,7 +4,7 @@ import server/scenarios
 import server/test_db
 import ./scenes {
   add_jump, add_sprint, entry, hand_time, legal_jump, joined, referee, signed_in, try_correct,
-  try_countersign, try_offset, with_server,
+  try_countersign, try_disable, try_offset, with_server,
 }
 
 with scenarios
@@ -140,6 +140,19 @@ test "a decision is certified once a second official signs it" {
     expect bo.get("/marks?status=certified").int_at("items.size") == 1
     expect try_countersign(cy, id).text_at("code") == "already_certified"
     expect try_countersign(cy, id + 1).status() == 404
+  })
+}
+
+test "an official who is given a new account can't countersign their own mark" {
+  with_server(() => {
+    id = joined("ann").post("/marks", entry(add_jump("Long jump"), legal_jump)).int_at("id")
+
+    // Ann says that she has forgotten her password, and the referee does what NOTES.md says.
+    expect try_disable(referee(), "ann").status() == 204
+    new_ann = joined("ann 2")
+
+    expect try_countersign(new_ann, id).status() == 403
+    expect new_ann.get("/marks/{id}").text_at("status") == "pending"
   })
 }
 
