@@ -8,5 +8,6 @@ limits src/main.stet
   // One file says which rows a statement can reach. Plain SQL can reach any.
   only src/access may use server/tables
 
-  // A decision has no one owner, so its group's key takes this opt-out.
+  // A decision has no one owner, so its group's key takes this opt-out. So does the query for
+  // disabled accounts, which reads a table of the library's.
   only src/decisions may use db.unchecked

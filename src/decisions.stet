@@ -18,8 +18,10 @@ pub data Signature is Row { capacity: Capacity, signed_at: Moment }
 // The signatures are keyed by their officials' ids, so one official can't have two.
 pub type Decision { current: Revision? = none, signatures: Map<Text, Signature> = Map() }
 
-// Who is changing a decision, and when.
-pub data Signer { id: Text, is_referee: Bool, now: Moment }
+// Who is changing a decision, and when. Someone who forgets their password is disabled and invited
+// again, so any of the meet's `disabled` accounts may once have been the signer's. That isn't so
+// for a referee, who is never invited.
+pub data Signer { id: Text, is_referee: Bool, now: Moment, disabled: Set<Text> }
 
 fn Decision.tables(edit self, edit tables: db_group.Tables) {
   tables.row("mark (id)", edit @current)
@@ -132,6 +134,14 @@ fn keep_rules(
     }
   }
 
+  // Nobody adds their signature beside one that they may have made from an earlier account.
+  claim every id: Text {
+    if succeeds and id != signer.id and decision.signatures.has(id) and signer.disabled.has(id) {
+      signer.is_referee
+        or decision.signatures.has(signer.id) == (old decision).signatures.has(signer.id)
+    }
+  }
+
   // A revision's number never stands for two marks, so a countersigner signs the one that they
   // read.
   claim if succeeds and (old decision).current is some(before) and decision.current is some(after) {
@@ -153,6 +163,11 @@ fn keep_rules(
 
 pub fn new_id(edit tx: Tx) -> Int { db_group.next_id(edit tx, "mark (id)") }
 
+// server/members_sql only says who is disabled outside a transaction, so this reads its table.
+fn disabled_accounts(edit tx: Tx) -> Set<Text> {
+  Set.of(tx.all<Text>(db.unchecked("select id from st_member where disabled")))
+}
+
 pub fn update(
   edit tx: Tx,
   official: Official,
@@ -169,6 +184,7 @@ pub fn update(
     id: official.caller.id,
     is_referee: access.is_referee(official),
     now: Clock.now(),
+    disabled: disabled_accounts(edit tx),
   }
 
   key = db_group.key(["{id}"])
