@@ -4,7 +4,7 @@
 - **Does "up to the next hundredth" move a time that is already a whole hundredth?** We say no: 10.2 + 0.24 is 10.44, and 10.2 + 0.241 is 10.45.
 - **Does the certified list include rejections that two officials have signed?** Not unless the clerk asks for them, so that nobody takes a rejected mark for a record.
 - **Can a hand time be eligible?** The spec converts it and doesn't bar it, so wind alone decides. The list shows how each mark was timed, for a federation that bars them.
-- **What makes two officials different?** Two accounts. The referee is trusted to invite each person once, and the list names both signers.
+- **What makes two officials different?** Two accounts, and the list names both. The referee is trusted to give each person one working account at a time. A disabled account may have been the countersigner's own, so only a referee can countersign a mark that it entered.
 - **Does one server hold several meets?** The spec speaks of "the meet database", so each meet has its own.
 
 ## What must always hold
@@ -30,5 +30,5 @@
 - If a tablet is saving a signature just as its session is ended, either that's refused, or it's saved before the phone gets its answer.
 - A person has at most 20 sessions. Signing in once more ends the one that has gone unused for longest, without notice.
 - An invitation lasts a week. Inviting someone again before they join replaces their code.
-- Nobody can reset another's password, since they could then sign as them. Someone who forgets theirs is disabled, and invited under a new name.
-- Disabling an account is final, and leaves its signatures. A referee can't be disabled.
+- Nobody can reset another's password, since they could then sign as them. Someone who forgets theirs is disabled first, and then invited under a new name.
+- Disabling an account is final, and leaves its signatures. Its pending marks need a referee's countersignature, or else one official's correction and another's countersignature. A referee can't be disabled.

@@ -41,7 +41,7 @@ A referee may do all that an official may, and an official all that a clerk may.
 | `GET /events`, `GET /offsets` | official | the meet's set-up |
 | `POST /marks` | official | `event_id`, `athlete`, `wind_mps` if there's a reading, and either `metres`, or `seconds` and `timing` (`automatic` or `hand`). Signs it as the caller |
 | `GET /marks`, `GET /marks/:id` | official | filter the list by `event_id`, or by `status` (`pending` or `certified`) |
-| `POST /marks/:id/countersign` | official | the `revision` that the caller has read |
+| `POST /marks/:id/countersign` | official | the `revision` that the caller has read. It takes a referee if the first signer has been disabled |
 | `PUT /marks/:id` | official | that `revision`, and a whole new entry. The caller's signature replaces all earlier ones |
 | `DELETE /marks/:id` | referee | withdraws a mark |
 | `POST /events`, `DELETE /events/:id` | referee | `name`, `kind` (`sprint` or `jump`), `wind_limit_mps`, and a sprint's `distance_m` |
@@ -56,7 +56,8 @@ A mark's `verdict` is `eligible`, `wind_assisted` or `wind_missing`, and its `of
 - A hand time becomes the first whole hundredth that isn't below the time plus the offset. It's never faster than the same automatic time, and a slower hand time never overtakes a faster one with the same offset. Without an offset it's refused.
 - Every mark that the program holds has the official mark that follows from its own time and offset, or for a jump from its own length. Only a hand time has an offset.
 - An entry or a correction is signed with the very values that the request held, and then has its maker's signature alone.
-- A countersignature is accepted exactly when it's for the current revision, from someone who hasn't signed it, and the decision lacks its second signature. A decision is shown as certified exactly when it has two different signers.
+- A countersignature is accepted exactly when it's for the current revision, from someone who hasn't signed it, and the decision lacks its second signature. If the first signer is among the disabled accounts, it also has to be a referee's, so an official who is given a new account can't countersign their own mark. Finding the disabled accounts is only tested.
+- A decision is shown as certified exactly when it has two different signers.
 - A decision takes a correction exactly when that's for the current revision, and is a referee's if the decision is certified. A mark is removed only by a referee, who can always withdraw it.
 - No change to a decision adds a signature other than its caller's, or alters the mark while someone else's signature stays on it. Only a referee's change alters a certified one.
 - Of the marks that the database returns for the clerk's list, exactly those with two different signers and, unless rejections were asked for, a legal wind reading are written, once each and in order.

@@ -64,7 +64,9 @@ pub fn Decision.countersign(edit self, signer: Signer, seen: Int) {
     == (old @current is some(current)
       and current.revision == seen
       and not (old @signatures).has(signer.id)
-      and (old @signatures).size < 2)
+      and (old @signatures).size < 2
+      and (signer.is_referee
+        or every id: Text { not ((old @signatures).has(id) and signer.disabled.has(id)) }))
   claim @current == old @current
   claim if succeeds {
     @signatures.has(signer.id) and @signatures.size == (old @signatures).size + 1
@@ -81,6 +83,10 @@ pub fn Decision.countersign(edit self, signer: Signer, seen: Int) {
 
   if @is_certified() {
     fail error.conflict("it's certified already", code: "already_certified")
+  }
+
+  if not signer.is_referee and @signatures.any((id, _) => signer.disabled.has(id)) {
+    fail error.forbidden("its first signer is disabled, so only a referee can countersign it")
   }
 
   @signatures[signer.id] = Signature { capacity: :countersigned, signed_at: signer.now }

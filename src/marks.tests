@@ -156,6 +156,23 @@ test "an official who is given a new account can't countersign their own mark" {
   })
 }
 
+test "a disabled official's pending mark needs a referee, or two other officials" {
+  with_server(() => {
+    (ann, bo, cy, jump) = (joined("ann"), joined("bo"), joined("cy"), add_jump("Long jump"))
+    ids = [ann, ann, cy].map(by => by.post("/marks", entry(jump, legal_jump)).int_at("id"))
+    expect try_disable(referee(), "ann").status() == 204
+
+    expect try_countersign(bo, ids[0]).status() == 403
+    expect try_countersign(referee(), ids[0]).text_at("status") == "certified"
+
+    expect try_correct(bo, ids[1], 1, jump, legal_jump).text_at("entered_by") == "bo"
+    expect try_countersign(cy, ids[1], 2).text_at("status") == "certified"
+
+    // Other officials' marks are countersigned as usual.
+    expect try_countersign(bo, ids[2]).text_at("status") == "certified"
+  })
+}
+
 test "a second signature doesn't make a rejected mark eligible" {
   with_server(() => {
     id = joined("ann").post("/marks", entry(add_jump("Long jump"), `"metres":7.52`)).int_at("id")
