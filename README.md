@@ -57,7 +57,7 @@ A mark's `verdict` is `eligible`, `wind_assisted` or `wind_missing`, and its `of
 - Every mark that the program holds has the official mark that follows from its own time and offset, or for a jump from its own length. Only a hand time has an offset.
 - An entry or a correction is signed with the very values that the request held, and then has its maker's signature alone.
 - A countersignature is accepted exactly when it's for the current revision, from someone who hasn't signed it, and the decision lacks its second signature. If the first signer is among the disabled accounts, it also has to be a referee's, so an official who is given a new account can't countersign their own mark. Finding the disabled accounts is only tested.
-- A decision is shown as certified exactly when it has two different signers.
+- A decision is shown as certified exactly when it has two different signers, and is shown with its own revision, entry, official mark and verdict.
 - A decision takes a correction exactly when that's for the current revision, and is a referee's if the decision is certified. A mark is removed only by a referee, who can always withdraw it.
 - No change to a decision adds a signature other than its caller's, or alters the mark while someone else's signature stays on it. Only a referee's change alters a certified one.
 - Of the marks that the database returns for the clerk's list, exactly those with two different signers and, unless rejections were asked for, a legal wind reading are written, once each and in order.

@@ -66,6 +66,13 @@ pub data View {
 pub View is Json
 
 pub fn Report.view(self) -> View {
+  claim (result.status == :certified)
+    == (@countersigner_id is some(second) and second != @enterer_id)
+
+  // A countersigner is shown the mark that its revision's number stands for.
+  claim result.id == @id and result.revision == @revision and result.entry.value == @mark.entry
+  claim result.official_mark == @mark.official_mark and result.verdict == @mark.verdict
+
   View {
     id: @id,
     revision: @revision,
