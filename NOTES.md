@@ -5,6 +5,11 @@
 - **Does the certified list include rejections that two officials have signed?** Not unless the clerk asks for them, so that nobody takes a rejected mark for a record.
 - **Can a hand time be eligible?** The spec converts it and doesn't bar it, so wind alone decides. The list shows how each mark was timed, for a federation that bars them.
 - **What makes two officials different?** Two accounts, and the list names both. The referee is trusted to give each person one working account at a time. A disabled account may have been the countersigner's own, so only a referee can countersign a mark that it entered.
+- **Can the referee be trusted not to sign twice?** We assume so. A referee can invite a made-up official, or use a real one's code first, and then give both signatures. The real one finds only that their code is refused. Stopping that would take someone else to deliver the codes.
+- **Should ending a referee's other sessions cancel the invitations made from them?** It doesn't. Whoever finds a referee's tablet signed in can invite themselves, and join afterward. So the referee has to check `GET /people`, and disable any stranger.
+- **Should a referee be removable?** None is, so a referee's stolen password can't be revoked once the thief has changed it.
+- **Should what's corrected or withdrawn be kept?** It isn't. An official can replace a pending mark's illegal or missing reading with a legal one, and the countersigner sees only that the revision is higher. A withdrawn mark leaves no trace in the meet's data, even if it was certified.
+- **Should a performance that's entered twice be refused?** It isn't, since an athlete can match their own mark. If two officials each enter it, and both entries are countersigned, it's listed twice.
 - **Does one server hold several meets?** The spec speaks of "the meet database", so each meet has its own.
 
 ## What must always hold
@@ -19,11 +24,11 @@
 ## Other rules that a user would notice
 - An automatic time has no offset, and is rounded up to the hundredth too.
 - Times and offsets take up to three decimal places, a jump two and wind one. A value with more is refused, and never rounded.
-- A time is at most 24 hours, a jump 1,000 m, a sprint 10,000 m and an offset 0 to 60 s. A reading is within 99.9 m/s of calm, and a limit within 9.9. An athlete's or an event's name has up to 200 characters.
+- A time is at most 24 hours, a jump 1,000 m, a sprint 10,000 m and an offset 0 to 60 s. A reading is within 99.9 m/s of calm, and a limit within 9.9. An athlete's or an event's name has up to 200 characters, and is kept exactly as it's sent, so "100 m" and "100 M" are two events.
 - A jump isn't timed, so one that's sent with `timing` is refused.
 - A rejected mark is kept and countersigned like any other. In the CSV a missing reading is `NWI`, since a spreadsheet takes a blank for 0.
 - Any official may correct a pending mark, as when its reading turns up. Only a referee may correct a certified one, which is then pending again.
-- A correction replaces the earlier values, and withdrawing a mark deletes it. No history is kept.
+- A correction replaces the earlier values, and withdrawing a mark deletes it.
 - An event can't be edited, and can be deleted only while it has no marks. To change an offset, first withdraw the hand times at its distance.
 - The list can be downloaded at any time, and has what's certified at that moment, in the order of events and then of entry.
 - A session ends after an hour without use, or 24 hours after signing in. Ending one leaves the signatures that it made.

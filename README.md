@@ -49,21 +49,21 @@ A referee may do all that an official may, and an official all that a clerk may.
 | `POST /people` | referee | `name`, `role` (`official` or `clerk`). Gives a `code` to hand over |
 | `GET /people`, `POST /people/:id/disable` | referee | lists the accounts, or shuts one out |
 
-A mark's `verdict` is `eligible`, `wind_assisted` or `wind_missing`, and its `official_mark` is the converted time or the distance. Wind is in metres per second, to one place, and a headwind is negative. Lists of marks, events and offsets come in pages: pass a reply's `next` as `?after=`. Send an `Idempotency-Key` header with a mark, so that a retry doesn't enter it twice. `GET /healthz` is for a load balancer.
+A mark's `verdict` is `eligible`, `wind_assisted` or `wind_missing`, and its `official_mark` is the converted time or the distance. Wind is in metres per second, to one place, and a headwind is negative. Lists of marks, events and offsets come in pages: pass a reply's `next` as `?after=`. Send an `Idempotency-Key` header with a mark, so that a retry doesn't enter it twice. `GET /healthz` tells a load balancer that the server is up, and doesn't check the database.
 
 ## What's proved
 - A mark without a wind reading is never eligible. One with a reading is eligible exactly when that is at most the limit it's judged by.
 - A hand time becomes the first whole hundredth that isn't below the time plus the offset. It's never faster than the same automatic time, and a slower hand time never overtakes a faster one with the same offset. Without an offset it's refused.
 - Every mark that the program holds has the official mark that follows from its own time and offset, or for a jump from its own length. Only a hand time has an offset.
 - An entry or a correction is signed with the very values that the request held, and then has its maker's signature alone.
-- A countersignature is accepted exactly when it's for the current revision, from someone who hasn't signed it, and the decision lacks its second signature. If the first signer is among the disabled accounts, it also has to be a referee's, so an official who is given a new account can't countersign their own mark. Finding the disabled accounts is only tested.
+- A countersignature is accepted exactly when it's for the current revision, from someone who hasn't signed it, and the decision lacks its second signature. If the first signer has been disabled, it also has to be a referee's. Finding out who is disabled is only tested.
 - A decision is shown as certified exactly when it has two different signers, and is shown with its own revision, entry, official mark and verdict.
 - A decision takes a correction exactly when that's for the current revision, and is a referee's if the decision is certified. A mark is removed only by a referee, who can always withdraw it.
 - No change to a decision adds a signature other than its caller's, or alters the mark while someone else's signature stays on it. Only a referee's change alters a certified one.
 - Of the marks that the database returns for the clerk's list, exactly those with two different signers and, unless rejections were asked for, a legal wind reading are written, once each and in order.
 - Each cell of a mark's row is handed to the CSV writer with that mark's own value. Its numbers read back exactly, and a missing reading is neither a number nor a blank.
 
-The proofs stop at the database and at the libraries. They don't say which rows a query finds or a write saves, or that a request was read rightly and came from whom it claims. Where one says that something is accepted, that's by the decision's own rules, and it's only tested that the route lets it through. None is about sessions or accounts.
+The proofs stop at the database and at the libraries. They don't say which rows a query finds or a write saves, or that a request was read rightly and came from whom it claims. Where one says that something is accepted, that's by the decision's own rules, and it's only tested that the route lets it through. None is about signing in or sessions. A signer is an account, and no proof says that two accounts are two people.
 
 ## What's checked as it runs
 - The database refuses a commit, from any program, in which:
