@@ -1,6 +1,6 @@
 // Helpers for the tests that run the real server beside an empty database, on a simulated network
 // and clock.
-import json
+import json { Json }
 import keys { FakeKeys }
 import server/db { Schema }
 import server/scenarios { Reply, TestClient, anonymous, as_user }
@@ -12,6 +12,21 @@ import ./main
 pub fn with_server(scene: fn()) {
   first_referee: List<Str> = ["REFEREE_NAME=rita", "REFEREE_PASSWORD=the password of rita"]
   test_db.run(main.main, database.Migrations.steps, settings: first_referee, scene)
+}
+
+// A meet that's ready for its first mark, in which each person has just this one session.
+pub data FreshMeet { rita: TestClient, ann: TestClient, bo: TestClient, jump: Int }
+
+pub fn with_meet(scene: fn(FreshMeet)) {
+  with_server(() => {
+    rita = referee()
+    for name in ["ann", "bo"] {
+      expect try_join(invited(rita, name), password_of(name)).status() == 204
+    }
+
+    jump = rita.post("/events", `{"name":"Long jump","kind":"jump","wind_limit_mps":2.0}`)
+    scene(FreshMeet { rita, ann: signed_in("ann"), bo: signed_in("bo"), jump: jump.int_at("id") })
+  })
 }
 
 // The test database accepts any client, so its password is empty.
@@ -30,12 +45,28 @@ pub fn signed_in(name: Str) -> TestClient {
 
 pub fn referee() -> TestClient { signed_in("rita") }
 
+pub fn try_end_others(by: TestClient) -> Reply { by.post("/sessions/end-others", "") }
+
+pub fn try_new_password(by: TestClient, old_password: Str) -> Reply {
+  change = json.object().put("old_password", old_password).put("password", "a fresh secret")
+  by.post("/password", change.finish())
+}
+
 pub fn try_invite(by: TestClient, name: Str, role: Str) -> Reply {
   by.post("/people", json.object().put("name", name).put("role", role).finish())
 }
 
+// Invites an official, and returns their code.
+pub fn invited(by: TestClient, name: Str) -> Text { try_invite(by, name, "official").text_at("code") }
+
 pub fn try_join(code: Str, password: Str) -> Reply {
   anonymous().post("/join", json.object().put("code", code).put("password", password).finish())
+}
+
+// Says whether a code gets the very answer that one which was never made does.
+pub fn is_refused(code: Str) -> Bool {
+  (reply, unknown) = (try_join(code, "a stranger's secret"), try_join("0".repeat(code.size), "a stranger's secret"))
+  reply.status() == 403 and unknown.status() == 403 and reply.body == unknown.body
 }
 
 pub fn joined(name: Str, role: Str = "official") -> TestClient {
@@ -44,15 +75,15 @@ pub fn joined(name: Str, role: Str = "official") -> TestClient {
   signed_in(name)
 }
 
-pub fn try_disable(by: TestClient, name: Str) -> Reply {
-  people = referee().get("/people")
-  for index in 0..people.int_at("items.size") {
-    if people.text_at("items.{index}.name") == name {
-      return by.post("/people/{people.text_at("items.{index}.id")}/disable", "")
-    }
-  }
+pub data Person is Json { id: Text, name: Text, has_joined: Bool, is_disabled: Bool }
 
-  panic("nobody has that name")
+pub fn person(seen_by: TestClient, name: Str) -> Person {
+  people = json.decode<List<Person>>(seen_by.get("/people").json_at("items"))
+  people.first_where(each => each.name == name) else panic("nobody has that name")
+}
+
+pub fn try_disable(by: TestClient, name: Str) -> Reply {
+  by.post("/people/{person(referee(), name).id}/disable", "")
 }
 
 // These return the event's id.

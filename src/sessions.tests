@@ -1,17 +1,14 @@
-import json
 import keys
 import tasks
 import server/scenarios { Reply, TestClient, anonymous, kill, start, wait }
 import server/two_worlds
 import ./scenes {
   add_jump, entry, joined, legal_jump, password_of, referee, signed_in, try_correct,
-  try_countersign, try_login, with_server,
+  try_countersign, try_end_others, try_login, try_new_password, with_server,
 }
 
 with scenarios
 with Keys, keys.KeyChecks = scenes.fake_keys()
-
-fn try_end_others(by: TestClient) -> Reply { by.post("/sessions/end-others", "") }
 
 fn is_signed_in(client: TestClient) -> Bool {
   status = client.get("/sessions").status()
@@ -94,16 +91,12 @@ test "an official's 21st session ends the one that has gone unused for longest" 
   })
 }
 
-fn password_change(old_password: Str) -> Text {
-  json.object().put("old_password", old_password).put("password", "a fresh secret").finish()
-}
-
 test "a new password needs the old one, and ends the old sessions" {
   with_server(() => {
     (tablet, phone) = (joined("ann"), signed_in("ann"))
-    expect tablet.post("/password", password_change("a wrong guess")).status() == 403
+    expect try_new_password(tablet, "a wrong guess").status() == 403
 
-    renewed = phone.with_login(phone.post("/password", password_change(password_of("ann"))))
+    renewed = phone.with_login(try_new_password(phone, password_of("ann")))
     expect renewed.get("/sessions").int_at("items.size") == 1
     expect tablet.get("/sessions").status() == 401
     expect try_login("ann", password_of("ann")).status() == 401
@@ -114,7 +107,7 @@ test "a new password needs the old one, and ends the old sessions" {
 test "a phone stays signed in when it ends the others, even under a new password" {
   with_server(() => {
     first = joined("ann")
-    phone = first.with_login(first.post("/password", password_change(password_of("ann"))))
+    phone = first.with_login(try_new_password(first, password_of("ann")))
 
     // Sending the same idempotency key again doesn't replay the first reply.
     for _ in 0..2 {
@@ -189,7 +182,7 @@ test "a request that the tablet had begun to send does nothing" {
     statuses = tasks.map_index(5, i => match i {
       0 => try_countersign(tablet, id).status()
       1 => tablet.post("/marks", entry(jump, legal_jump)).status()
-      2 => tablet.post("/password", password_change(password_of("ann"))).status()
+      2 => try_new_password(tablet, password_of("ann")).status()
       3 => tablet.post("/sessions/end-others", "\{ }").status()
       else => {
         wait(100ms)
@@ -238,7 +231,7 @@ test "when the tablet changes the password as the phone ends it, only one succee
     (tablet, phone) = (joined("ann"), signed_in("ann"))
     replies = simulate(only: [:slow], () => tasks.map_index(2, i => until_answered(() => {
       if i == 0 {
-        tablet.post("/password", password_change(password_of("ann")))
+        try_new_password(tablet, password_of("ann"))
       } else {
         try_end_others(phone)
       }
