@@ -3,7 +3,7 @@
 import json { Json }
 import keys { FakeKeys }
 import server/db { Schema }
-import server/scenarios { Reply, TestClient, anonymous, as_user }
+import server/scenarios { Reply, TestClient, anonymous, as_user, start, wait }
 import server/test_db
 import ./athletics { WindLimit }
 import ./database
@@ -32,6 +32,15 @@ pub fn with_meet(scene: fn(FreshMeet)) {
 // The test database accepts any client, so its password is empty.
 pub fn fake_keys() -> FakeKeys { FakeKeys.with_keys([("DATABASE_URL", "".bytes)]) }
 
+// A request that the database held up for too long gets a 503, which asks for it to be sent again.
+pub fn until_answered(send: fn() -> Reply) -> Reply {
+  loop {
+    reply = send()
+    if reply.end is not :status(503) { return reply }
+    wait(1s)
+  }
+}
+
 pub fn password_of(name: Str) -> Text { "the password of {name}" }
 
 pub fn try_login(name: Str, password: Str) -> Reply {
@@ -45,10 +54,13 @@ pub fn signed_in(name: Str) -> TestClient {
 
 pub fn referee() -> TestClient { signed_in("rita") }
 
+// Starts the server again with another referee, who stays in the settings of later starts.
+pub fn add_referee(name: Str) { start(["REFEREE_NAME={name}", "REFEREE_PASSWORD={password_of(name)}"]) }
+
 pub fn try_end_others(by: TestClient) -> Reply { by.post("/sessions/end-others", "") }
 
-pub fn try_new_password(by: TestClient, old_password: Str) -> Reply {
-  change = json.object().put("old_password", old_password).put("password", "a fresh secret")
+pub fn try_new_password(by: TestClient, old_password: Str, password: Str = "a fresh secret") -> Reply {
+  change = json.object().put("old_password", old_password).put("password", password)
   by.post("/password", change.finish())
 }
 

@@ -1,10 +1,10 @@
 import keys
 import tasks
-import server/scenarios { Reply, TestClient, anonymous, kill, start, wait }
+import server/scenarios { TestClient, anonymous, kill, start, wait }
 import server/two_worlds
 import ./scenes {
   add_jump, entry, joined, legal_jump, password_of, referee, signed_in, try_correct,
-  try_countersign, try_end_others, try_login, try_new_password, with_server,
+  try_countersign, try_end_others, try_login, try_new_password, until_answered, with_server,
 }
 
 with scenarios
@@ -132,15 +132,6 @@ test "nobody else, even a referee, can tell where an official is signed in" {
 }
 
 // ## Ending other sessions while something else happens
-
-// A request that the database held up for too long gets a 503, which asks for it to be sent again.
-fn until_answered(send: fn() -> Reply) -> Reply {
-  loop {
-    reply = send()
-    if reply.end is not :status(503) { return reply }
-    wait(1s)
-  }
-}
 
 test "once the phone is answered, the tablet is out, and no signature of its can still land" {
   set_time_limit(5m)
