@@ -1,7 +1,7 @@
 # Notes
 
 ## Open questions about the spec
-- **Should ending a referee's other sessions cancel the invitations made from them?** It doesn't. Whoever finds a referee's tablet signed in can invite themselves, and join afterward. So the referee has to check `GET /people`, and disable any stranger.
+None.
 
 ## What must always hold
 1. A mark whose wind reading is missing is never eligible, and is never treated as calm.
@@ -11,8 +11,9 @@
 5. My signature never stands on a mark that I didn't see, and nobody signs for me.
 6. The clerk's list has every certified, eligible mark, and no other.
 7. Once I end my other sessions, the tablet that I left can do nothing as me.
-8. A disabled referee can do nothing, and the meet always has a referee who isn't disabled.
-9. A referee who comes back under a new account can't countersign a mark that their disabled one entered.
+8. Once I end my other sessions, no code that was made on the tablet I left lets anyone join.
+9. A disabled referee can do nothing, and the meet always has a referee who isn't disabled.
+10. A referee who comes back under a new account can't countersign a mark that their disabled one entered.
 
 ## Other rules that a user would notice
 - A time that is already a whole hundredth stays: 10.2 + 0.24 is 10.44, and 10.2 + 0.241 is 10.45.
@@ -33,6 +34,9 @@
 - If a tablet is saving a signature just as its session is ended, either that's refused, or it's saved before the phone gets its answer.
 - A person has at most 20 sessions. Signing in once more ends the one that has gone unused for longest, without notice.
 - An invitation lasts a week. Inviting someone again before they join replaces their code.
+- When a referee ends their other sessions or changes their password, every unused invitation is cancelled, whoever made it, and even if no session was ended. Signing out, a session running out, a refused password change and an official's or a clerk's request cancel none.
+- A cancelled code is refused just as an unknown one is. The person stays listed as not joined, and can be invited again under the same name. Those who have joined stay.
+- A join that races a cancellation is either refused, or complete before the phone gets its answer.
 - Nobody can reset another's password, since they could then sign as them. An official or a clerk who forgets theirs is disabled first, and then invited under a new name.
 - Disabling an account is final, and leaves its signatures, so certified marks stay certified.
 - A disabled official's pending marks need a referee's countersignature, or else one official's correction and another's countersignature. Nobody can countersign a disabled referee's until they're corrected, since any new account may be the same person.

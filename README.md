@@ -27,6 +27,11 @@ In a second shell, take one mark from the track to the list:
     call $rita /marks/1/countersign '{"revision": 1}'
     curl -s 127.0.0.1:8080/certified.csv -H "Authorization: Bearer $rita"
 
+## If a referee leaves a tablet signed in
+1. From another device, call `POST /sessions/end-others`, or change the password. Either one cancels every unused invitation.
+2. Check `GET /people`, because whoever has already joined stays. A stranger may have joined under a real official's name, so ask each person with `has_joined` whether that was them. Disable any other account, and look over the marks that it signed.
+3. Invite again those who hadn't joined.
+
 ## Routes
 A referee may do all that an official may, and an official all that a clerk may.
 
@@ -35,8 +40,8 @@ A referee may do all that an official may, and an official all that a clerk may.
 | `POST /login` | anyone | `name`, `password`. Gives a bearer `token` |
 | `POST /join` | anyone | an invitation's `code`, and a `password` |
 | `POST /logout`, `GET /sessions` | clerk | ends this session, or lists the caller's |
-| `POST /sessions/end-others` | clerk | ends all of the caller's other sessions |
-| `POST /password` | clerk | `old_password`, `password`. Ends all their sessions, and gives a new `token` |
+| `POST /sessions/end-others` | clerk | ends all of the caller's other sessions, and counts them in `ended`. For a referee it also cancels every unused invitation, and `invitations_cancelled` counts the codes that worked until then |
+| `POST /password` | clerk | `old_password`, `password`. Ends all their sessions, and gives a new `token`. For a referee it also cancels every unused invitation |
 | `GET /certified.csv` | clerk | the certified, eligible marks. `?include_rejected=true` adds certified rejections |
 | `GET /events`, `GET /offsets` | official | the meet's set-up |
 | `POST /marks` | official | `event_id`, `athlete`, `wind_mps` if there's a reading, and either `metres`, or `seconds` and `timing` (`automatic` or `hand`). Signs it as the caller |
@@ -79,3 +84,4 @@ The proofs stop at the database and at the libraries. They don't say which rows 
 - Officials acting at once, lost replies and crashes, on entries, signatures, corrections and the download.
 - Who the caller is, which routes each role may use, how long sessions and invitations last, the limit on sessions, disabling, and that nobody else can tell where an official is signed in.
 - Ending other sessions. That includes a tablet that countersigns, uploads, changes the password or ends the phone's session at the same moment, one whose idle hour is just running out, and a fault at each step.
+- Cancelling invitations. Generated sequences are compared with a plain model of which codes work, and a join, a new invitation or a fault is put in the middle of a cancellation.

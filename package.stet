@@ -8,6 +8,6 @@ limits src/main.stet
   // One file says which rows a statement can reach. Plain SQL can reach any.
   only src/access may use server/tables
 
-  // A decision has no one owner, so its group's key takes this opt-out. So does the query for
-  // disabled accounts, which reads a table of the library's.
-  only src/decisions may use db.unchecked
+  // A decision has no one owner, so its group's key takes this opt-out. So do the statements on
+  // the library's tables of accounts and codes.
+  only src/decisions, src/invitations may use db.unchecked

@@ -188,7 +188,7 @@ pub fn update(
 
   signer = Signer {
     id: official.caller.id,
-    is_referee: access.is_referee(official),
+    is_referee: access.is_referee(official.caller),
     now: Clock.now(),
     disabled: disabled_accounts(edit tx),
   }

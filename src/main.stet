@@ -16,6 +16,7 @@ import ./certified_list
 import ./database
 import ./decisions
 import ./events
+import ./invitations
 import ./marks
 import ./people
 import ./sessions
@@ -26,6 +27,7 @@ claim never uses Db.write except [
   events.add_event,
   events.remove_event,
   events.set_offset,
+  invitations.cancel_all,
 ]
 
 // No other route may vouch for someone without their password, since it could then sign as them.

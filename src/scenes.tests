@@ -55,11 +55,17 @@ pub fn signed_in(name: Str) -> TestClient {
 pub fn referee() -> TestClient { signed_in("rita") }
 
 // Starts the server again with another referee, who stays in the settings of later starts.
-pub fn add_referee(name: Str) { start(["REFEREE_NAME={name}", "REFEREE_PASSWORD={password_of(name)}"]) }
+pub fn add_referee(name: Str) {
+  start(["REFEREE_NAME={name}", "REFEREE_PASSWORD={password_of(name)}"])
+}
 
 pub fn try_end_others(by: TestClient) -> Reply { by.post("/sessions/end-others", "") }
 
-pub fn try_new_password(by: TestClient, old_password: Str, password: Str = "a fresh secret") -> Reply {
+pub fn try_new_password(
+  by: TestClient,
+  old_password: Str,
+  password: Str = "a fresh secret",
+) -> Reply {
   change = json.object().put("old_password", old_password).put("password", password)
   by.post("/password", change.finish())
 }
@@ -69,7 +75,9 @@ pub fn try_invite(by: TestClient, name: Str, role: Str) -> Reply {
 }
 
 // Invites an official, and returns their code.
-pub fn invited(by: TestClient, name: Str) -> Text { try_invite(by, name, "official").text_at("code") }
+pub fn invited(by: TestClient, name: Str) -> Text {
+  try_invite(by, name, "official").text_at("code")
+}
 
 pub fn try_join(code: Str, password: Str) -> Reply {
   anonymous().post("/join", json.object().put("code", code).put("password", password).finish())
@@ -77,7 +85,8 @@ pub fn try_join(code: Str, password: Str) -> Reply {
 
 // Says whether a code gets the very answer that one which was never made does.
 pub fn is_refused(code: Str) -> Bool {
-  (reply, unknown) = (try_join(code, "a stranger's secret"), try_join("0".repeat(code.size), "a stranger's secret"))
+  (reply, unknown) =
+    (try_join(code, "a stranger's secret"), try_join("0".repeat(code.size), "a stranger's secret"))
   reply.status() == 403 and unknown.status() == 403 and reply.body == unknown.body
 }
 

@@ -3,7 +3,7 @@ import error
 import json { Json }
 import server/account { Password }
 import server/auth
-import server/db
+import server/db { Tx }
 import server/http { Anyone, NoLimit, Request, Response, SignedIn }
 import server/members
 import server/members_sql
@@ -11,6 +11,7 @@ import server/rules
 import server/session_sql
 import server/verbs { Verbs }
 import ./access { Role, accounts }
+import ./invitations
 
 pub fn add_routes(edit router: http.Router<Text>) {
   router.with(members.slow, group => {
@@ -38,11 +39,18 @@ fn log_out(caller: SignedIn<Text>, request: Request) -> Response {
   members.log_out(request, caller, accounts)
 }
 
+// Whoever had one of a referee's sessions may have kept a code, and it isn't known which. Returns
+// how many were cancelled, or none if the caller isn't a referee.
+fn cancel_invitations_if_referee(edit tx: Tx, caller: SignedIn<Text>) -> Int? {
+  if access.is_referee(caller) { invitations.cancel_all(edit tx) } else { none }
+}
+
 data PasswordChange is Json { old_password: Password, password: Password }
 
 // Ends all of the caller's sessions, and replies with a new one's token.
 fn change_password(caller: SignedIn<Text>, request: Request, given: PasswordChange) -> Response {
-  members.new_password(request, caller, given.old_password, given.password, accounts, (_, _) => {
+  members.new_password(request, caller, given.old_password, given.password, accounts, (tx, _) => {
+    _ = cancel_invitations_if_referee(edit tx, caller)
     http.json(200, json.object().finish())
   })
 }
@@ -53,7 +61,7 @@ fn list_sessions(caller: SignedIn<Text>, request: Request) -> Sessions {
   Sessions { items: members_sql.list_sessions(request, rules.caller(caller), accounts) }
 }
 
-data Ended is Json { ended: Int }
+data Ended is Json { ended: Int, invitations_cancelled: Int? }
 
 // This doesn't go by the list of sessions, which leaves out one whose idle hour has just run out.
 // A request that's already under way can still renew that one.
@@ -65,9 +73,8 @@ fn end_other_sessions(caller: SignedIn<Text>, request: Request) -> Ended {
     // `end_others` doesn't do, so that none of them lands after the reply.
     members.end_session(edit tx, caller.id, "", accounts)
     session_sql.end_others(edit tx, request, owner, accounts.sessions())
+    Ended { ended, invitations_cancelled: cancel_invitations_if_referee(edit tx, caller) }
   })
-
-  Ended { ended }
 }
 
 // `end_others` asks for this, and server/members only makes one from a password. It's safe to vouch

@@ -221,11 +221,7 @@ test "when the tablet changes the password as the phone ends it, only one succee
   with_server(() => {
     (tablet, phone) = (joined("ann"), signed_in("ann"))
     replies = simulate(only: [:slow], () => tasks.map_index(2, i => until_answered(() => {
-      if i == 0 {
-        try_new_password(tablet, password_of("ann"))
-      } else {
-        try_end_others(phone)
-      }
+      if i == 0 { try_new_password(tablet, password_of("ann")) } else { try_end_others(phone) }
     })))
 
     has_changed = try_login("ann", "a fresh secret").status() == 200
