@@ -32,6 +32,18 @@ In a second shell, take one mark from the track to the list:
 2. Check `GET /people`, because whoever has already joined stays. A stranger may have joined under a real official's name, so ask each person with `has_joined` whether that was them. Disable any other account, and look over the marks that it signed.
 3. Invite again those who hadn't joined.
 
+## If a referee's password is stolen or forgotten
+No route can disable a referee, since a thief could use it first. Whoever runs the server does it, and it can't be undone.
+
+1. Start the server with the old referee's name in `DISABLE_REFEREE`, and a new referee unless another is left. The new name must be one that nobody in the meet has, even by invitation.
+
+       export DISABLE_REFEREE=rita REFEREE_NAME=ruth REFEREE_PASSWORD='another long secret'
+       kit/bin/with-database tmp/main
+
+   Before it answers anything, Rita is disabled, her sessions end on every copy of the server, and every unused invitation is cancelled. The settings can be left in place. If the name isn't a referee's, or no working referee would be left, the server says which and exits with 2, having disabled and cancelled nothing.
+2. As the new referee, check `GET /people` and invite people again, as for a tablet above.
+3. Look over the marks, the events and the offsets. Rita's signatures stay, and so does whatever a thief did. A mark that was withdrawn has to be entered again.
+
 ## Routes
 A referee may do all that an official may, and an official all that a clerk may.
 
@@ -52,7 +64,7 @@ A referee may do all that an official may, and an official all that a clerk may.
 | `POST /events`, `DELETE /events/:id` | referee | `name`, `kind` (`sprint` or `jump`), `wind_limit_mps`, and a sprint's `distance_m` |
 | `PUT /offsets/:distance_m` | referee | the `seconds` to add to a hand time at that distance |
 | `POST /people` | referee | `name`, `role` (`official` or `clerk`). Gives a `code` to hand over |
-| `GET /people`, `POST /people/:id/disable` | referee | lists the accounts, or shuts one out |
+| `GET /people`, `POST /people/:id/disable` | referee | lists the accounts, or shuts out an official or a clerk |
 
 A mark's `verdict` is `eligible`, `wind_assisted` or `wind_missing`, and its `official_mark` is the converted time or the distance. Wind is in metres per second, to one place, and a headwind is negative. Lists of marks, events and offsets come in pages: pass a reply's `next` as `?after=`. Send an `Idempotency-Key` header with a mark, so that a retry doesn't enter it twice. `GET /healthz` tells a load balancer that the server is up, and doesn't check the database.
 

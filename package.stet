@@ -10,4 +10,7 @@ limits src/main.stet
 
   // A decision has no one owner, so its group's key takes this opt-out. So do the statements on
   // the library's tables of accounts and codes.
-  only src/decisions, src/invitations may use db.unchecked
+  only src/decisions, src/invitations, src/referees may use db.unchecked
+
+  // This permission covers every account, even a referee's.
+  only src/referees may use members.allowed_by_app

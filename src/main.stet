@@ -19,6 +19,7 @@ import ./events
 import ./invitations
 import ./marks
 import ./people
+import ./referees
 import ./sessions
 
 // Only these functions write to the meet's tables, so no route can go round a decision's rules.
@@ -59,6 +60,7 @@ pub fn main() {
   opened.migrate<database.Migrations>()
   with Db = opened {
     members.add_admin_from_env("REFEREE_NAME", "REFEREE_PASSWORD", accounts, Int(Role.referee))
+    referees.disable_from_settings()
   }
 
   cores.each(config.core_count(port), _ => {

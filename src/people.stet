@@ -35,7 +35,7 @@ fn list_people(_: Referee) -> People {
   }
 }
 
-// One referee can't disable another, so an invitation for one could never be taken back.
+// One referee can't disable another, so a stolen session mustn't be able to make one.
 type InvitedRole = Role where it != :referee, "must be clerk or official"
 
 data Invitee is Json { name: Text, role: InvitedRole }

@@ -88,7 +88,7 @@ test "a new invitation doesn't undo a disabling, whether or not they had joined"
   })
 }
 
-test "a referee can't be disabled or replaced, by themselves or by another referee" {
+test "no route disables or replaces a referee, for themselves or for another referee" {
   with_server(() => {
     kill()
     start(["REFEREE_NAME=rob", "REFEREE_PASSWORD={password_of("rob")}"])

@@ -54,9 +54,13 @@ pub fn signed_in(name: Str) -> TestClient {
 
 pub fn referee() -> TestClient { signed_in("rita") }
 
-// Starts the server again with another referee, who stays in the settings of later starts.
-pub fn add_referee(name: Str) {
-  start(["REFEREE_NAME={name}", "REFEREE_PASSWORD={password_of(name)}"])
+// Starts the server again with another referee. An empty `disabling` counts as unset.
+pub fn add_referee(name: Str, disabling: Str = "") {
+  start([
+    "REFEREE_NAME={name}",
+    "REFEREE_PASSWORD={password_of(name)}",
+    "DISABLE_REFEREE={disabling}",
+  ])
 }
 
 pub fn try_end_others(by: TestClient) -> Reply { by.post("/sessions/end-others", "") }

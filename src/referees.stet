@@ -1,0 +1,39 @@
+// Whoever runs the server can disable a referee. No route can, since a thief could use it first.
+import settings
+import server/db { Tx }
+import server/members
+import server/members_sql
+import ./access { Role, accounts }
+import ./invitations
+
+// Disables the referee whom DISABLE_REFEREE names, unless that's been done already.
+pub fn disable_from_settings() {
+  name = settings.text("DISABLE_REFEREE") else return
+  if members_sql.by_name(name) is some(member) and member.role == Int(Role.referee) {
+    db.transaction(tx => disable(edit tx, member))
+  } else {
+    fail settings.invalid("DISABLE_REFEREE", "{name} isn't a referee's name")
+  }
+}
+
+fn disable(edit tx: Tx, referee: members.Member) {
+  working = working_referees(edit tx)
+  if not working.has(referee.id) { return }
+  if working.all(id => id == referee.id) {
+    fail settings.invalid(
+      "DISABLE_REFEREE",
+      "no working referee would be left, so set REFEREE_NAME to a new name, with a REFEREE_PASSWORD",
+    )
+  }
+
+  members.disable(edit tx, referee.id, members.allowed_by_app(), accounts)
+  _ = invitations.cancel_all(edit tx)
+}
+
+// This reads the library's table in the transaction, so that two copies of the server that start
+// together can't each disable the other's last referee.
+fn working_referees(edit tx: Tx) -> List<Text> {
+  tx.all<Text>(
+    db.unchecked("select id from st_member where role = {Int(Role.referee)} and not disabled")
+  )
+}

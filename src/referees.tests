@@ -1,0 +1,101 @@
+import keys
+import server/scenarios { kill, run_command, start }
+import ./scenes {
+  add_referee, entry, invited, is_refused, password_of, person, referee, signed_in, try_countersign,
+  try_disable, try_end_others, try_invite, try_join, try_login, with_meet, with_server,
+}
+
+with scenarios
+with Keys, keys.KeyChecks = scenes.fake_keys()
+
+test "a referee who is disabled at a start is out, with her codes, and her signatures stay" {
+  with_meet(meet => {
+    id = meet.rita.post("/marks", entry(meet.jump, `"metres":7.50,"wind_mps":1.0`)).int_at("id")
+    expect try_countersign(meet.ann, id).status() == 200
+    code = invited(meet.rita, "dee")
+    list = meet.ann.get("/certified.csv").body
+    expect list.contains("7.50") and list.contains(",rita,ann,")
+
+    add_referee("ruth", disabling: "Rita")
+    expect meet.rita.get("/people").status() == 401
+    expect meet.rita.delete("/marks/{id}").status() == 401
+    expect try_login("rita", password_of("rita")).status() == 403
+    expect is_refused(code)
+    expect person(signed_in("ruth"), "rita").is_disabled
+    expect meet.ann.get("/certified.csv").body == list
+  })
+}
+
+test "later starts don't bring a disabled referee back, or cancel anything more" {
+  with_meet(_ => {
+    add_referee("ruth", disabling: "Rita")
+    ruth = signed_in("ruth")
+    code = invited(ruth, "eve")
+    for (name, disabling) in [("ruth", "Rita"), ("rita", ""), ("RITA", ""), ("rita", "rita")] {
+      add_referee(name, disabling)
+      expect person(ruth, "rita").is_disabled
+      expect try_login("rita", password_of("rita")).status() == 403
+    }
+
+    expect try_invite(ruth, "rita", "official").status() == 409
+    expect try_join(code, password_of("eve")).status() == 204
+  })
+}
+
+test "the name to disable is matched as at sign-in" {
+  (name, spelling) = each(("Åsa", " åSA "), ("ruth@example.com", "Ruth@Example.com"))
+  with_server(() => {
+    add_referee(name)
+    expect try_login(spelling, password_of(name)).status() == 200
+    add_referee(name, disabling: spelling)
+    expect person(referee(), name).is_disabled
+  })
+}
+
+// Expects a start with these settings to fail, and to say why.
+fn expect_no_start(settings: Str, reason: Str) {
+  ended = run_command(settings)
+  expect ended.exit_code == 2 and ended.stderr.contains(reason)
+}
+
+test "a start that names no referee, or the last one, fails and changes nothing" {
+  with_meet(meet => {
+    code = invited(meet.rita, "dee")
+    kill()
+    expect_no_start("DISABLE_REFEREE=nobody", "isn't a referee")
+    expect_no_start("DISABLE_REFEREE=ann", "isn't a referee")
+    expect_no_start("DISABLE_REFEREE=rita REFEREE_NAME=rita", "no working referee")
+    expect_no_start("DISABLE_REFEREE=rita REFEREE_NAME=bo", "no working referee")
+    expect_no_start("DISABLE_REFEREE=rita REFEREE_NAME=dee", "no working referee")
+    expect_no_start(
+      "DISABLE_REFEREE=rita REFEREE_NAME=ruth REFEREE_PASSWORD=x",
+      "no working referee",
+    )
+
+    start([])
+    for client in [meet.rita, meet.ann] { expect client.get("/marks").status() == 200 }
+    expect try_join(code, password_of("dee")).status() == 204
+  })
+}
+
+test "a disabled referee doesn't count as one who is left, nor a disabled official as a referee" {
+  with_meet(meet => {
+    expect try_disable(meet.rita, "ann").status() == 204
+    add_referee("ruth", disabling: "rita")
+    kill()
+    expect_no_start("DISABLE_REFEREE=ruth", "no working referee")
+    expect_no_start("DISABLE_REFEREE=ann", "isn't a referee")
+  })
+}
+
+test "two referees can't disable each other, and each cancels the other's codes" {
+  with_meet(meet => {
+    add_referee("ruth")
+    ruth = signed_in("ruth")
+    expect try_disable(meet.rita, "ruth").status() == 403
+    expect try_disable(ruth, "rita").status() == 403
+    code = invited(ruth, "dee")
+    expect try_end_others(meet.rita).status() == 200
+    expect is_refused(code)
+  })
+}
