@@ -43,6 +43,7 @@ No route can disable a referee, since a thief could use it first. Whoever runs t
    Before it answers anything, Rita is disabled, her sessions end on every copy of the server, and every unused invitation is cancelled. The settings can be left in place. If the name isn't a referee's, or no working referee would be left, the server says which and exits with 2, having disabled and cancelled nothing.
 2. As the new referee, check `GET /people` and invite people again, as for a tablet above.
 3. Look over the marks, the events and the offsets. Rita's signatures stay, and so does whatever a thief did. A mark that was withdrawn has to be entered again.
+4. Nobody can countersign a pending mark that Rita entered. Someone has to correct it, with the same values if they're right, and someone else then countersigns.
 
 ## Routes
 A referee may do all that an official may, and an official all that a clerk may.
@@ -58,7 +59,7 @@ A referee may do all that an official may, and an official all that a clerk may.
 | `GET /events`, `GET /offsets` | official | the meet's set-up |
 | `POST /marks` | official | `event_id`, `athlete`, `wind_mps` if there's a reading, and either `metres`, or `seconds` and `timing` (`automatic` or `hand`). Signs it as the caller |
 | `GET /marks`, `GET /marks/:id` | official | filter the list by `event_id`, or by `status` (`pending` or `certified`) |
-| `POST /marks/:id/countersign` | official | the `revision` that the caller has read. It takes a referee if the first signer has been disabled |
+| `POST /marks/:id/countersign` | official | the `revision` that the caller has read. If the first signer has been disabled, it takes a referee. If that signer was a referee, nobody can, until the mark is corrected |
 | `PUT /marks/:id` | official | that `revision`, and a whole new entry. The caller's signature replaces all earlier ones |
 | `DELETE /marks/:id` | referee | withdraws a mark |
 | `POST /events`, `DELETE /events/:id` | referee | `name`, `kind` (`sprint` or `jump`), `wind_limit_mps`, and a sprint's `distance_m` |
@@ -73,7 +74,7 @@ A mark's `verdict` is `eligible`, `wind_assisted` or `wind_missing`, and its `of
 - A hand time becomes the first whole hundredth that isn't below the time plus the offset. It's never faster than the same automatic time, and a slower hand time never overtakes a faster one with the same offset. Without an offset it's refused.
 - Every mark that the program holds has the official mark that follows from its own time and offset, or for a jump from its own length. Only a hand time has an offset.
 - An entry or a correction is signed with the very values that the request held, and then has its maker's signature alone.
-- A countersignature is accepted exactly when it's for the current revision, from someone who hasn't signed it, and the decision lacks its second signature. If the first signer has been disabled, it also has to be a referee's. Finding out who is disabled is only tested.
+- A countersignature is accepted exactly when it's for the current revision, from someone who hasn't signed it, and the decision lacks its second signature. If the first signer has been disabled, it also has to be a referee's, and if that signer was a referee, none is accepted. No other change certifies such a mark either. Finding out who is disabled, and what their role was, is only tested.
 - A decision is shown as certified exactly when it has two different signers, and is shown with its own revision, entry, official mark and verdict.
 - A decision takes a correction exactly when that's for the current revision, and is a referee's if the decision is certified. A mark is removed only by a referee, who can always withdraw it.
 - No change to a decision adds a signature other than its caller's, or alters the mark while someone else's signature stays on it. Only a referee's change alters a certified one.

@@ -4,7 +4,7 @@ import error
 import sql { Row }
 import server/db { Tx }
 import server/db_group
-import ./access { Official }
+import ./access { Official, Role }
 import ./judging { Mark }
 
 // The mark as it now stands. A signer names the revision that they've read.
@@ -18,10 +18,15 @@ pub data Signature is Row { capacity: Capacity, signed_at: Moment }
 // The signatures are keyed by their officials' ids, so one official can't have two.
 pub type Decision { current: Revision? = none, signatures: Map<Text, Signature> = Map() }
 
-// Who is changing a decision, and when. Someone who forgets their password is disabled and invited
-// again, so any of the meet's `disabled` accounts may once have been the signer's. That isn't so
-// for a referee, who is never invited.
-pub data Signer { id: Text, is_referee: Bool, now: Moment, disabled: Set<Text> }
+// Who is changing a decision, and when. `disabled` has the role of each of the meet's disabled
+// accounts, by id.
+pub data Signer { id: Text, is_referee: Bool, now: Moment, disabled: Map<Text, Role> }
+
+// Someone who forgets their password is disabled, and comes back under a new account. An official
+// is invited again, and so never as a referee. A referee may come back as anyone.
+spec fn may_have_been(signer: Signer, id: Text) -> Bool {
+  signer.disabled.get(id) is some(role) and (role == :referee or not signer.is_referee)
+}
 
 fn Decision.tables(edit self, edit tables: db_group.Tables) {
   tables.row("mark (id)", edit @current)
@@ -65,8 +70,10 @@ pub fn Decision.countersign(edit self, signer: Signer, seen: Int) {
       and current.revision == seen
       and not (old @signatures).has(signer.id)
       and (old @signatures).size < 2
-      and (signer.is_referee
-        or every id: Text { not ((old @signatures).has(id) and signer.disabled.has(id)) }))
+      and every id: Text {
+        not ((old @signatures).has(id) and may_have_been(signer, id))
+      })
+
   claim @current == old @current
   claim if succeeds {
     @signatures.has(signer.id) and @signatures.size == (old @signatures).size + 1
@@ -83,6 +90,12 @@ pub fn Decision.countersign(edit self, signer: Signer, seen: Int) {
 
   if @is_certified() {
     fail error.conflict("it's certified already", code: "already_certified")
+  }
+
+  if @signatures.any((id, _) => signer.disabled.get(id) == :referee) {
+    fail error.forbidden(
+      "its first signer is a disabled referee, so the mark must be corrected first"
+    )
   }
 
   if not signer.is_referee and @signatures.any((id, _) => signer.disabled.has(id)) {
@@ -142,9 +155,15 @@ fn keep_rules(
 
   // Nobody adds their signature beside one that they may have made from an earlier account.
   claim every id: Text {
-    if succeeds and id != signer.id and decision.signatures.has(id) and signer.disabled.has(id) {
-      signer.is_referee
-        or decision.signatures.has(signer.id) == (old decision).signatures.has(signer.id)
+    if succeeds and id != signer.id and decision.signatures.has(id) and may_have_been(signer, id) {
+      decision.signatures.has(signer.id) == (old decision).signatures.has(signer.id)
+    }
+  }
+
+  // A mark never becomes certified on the word of a referee who has been disabled.
+  claim every id: Text {
+    if succeeds and decision.is_certified() and not (old decision).is_certified() {
+      id == signer.id or not decision.signatures.has(id) or signer.disabled.get(id) != :referee
     }
   }
 
@@ -169,9 +188,12 @@ fn keep_rules(
 
 pub fn new_id(edit tx: Tx) -> Int { db_group.next_id(edit tx, "mark (id)") }
 
+data Account is Row { id: Text, role: Int }
+
 // server/members_sql only says who is disabled outside a transaction, so this reads its table.
-fn disabled_accounts(edit tx: Tx) -> Set<Text> {
-  Set.of(tx.all<Text>(db.unchecked("select id from st_member where disabled")))
+fn disabled_accounts(edit tx: Tx) -> Map<Text, Role> {
+  disabled = tx.all<Account>(db.unchecked("select id, role from st_member where disabled"))
+  Map.of(disabled, account => (account.id, Role.all[account.role]))
 }
 
 pub fn update(
@@ -183,7 +205,7 @@ pub fn update(
   // A change is made in its caller's name and with their rank.
   claim before keep_rules(_, signer, _) {
     signer.id == official.caller.id
-      and signer.is_referee == (official.caller.role >= Int(access.Role.referee))
+      and signer.is_referee == (official.caller.role >= Int(Role.referee))
   }
 
   signer = Signer {

@@ -3,8 +3,8 @@ import tasks
 import server/scenarios
 import server/test_db
 import ./scenes {
-  add_jump, add_sprint, entry, hand_time, legal_jump, joined, referee, signed_in, try_correct,
-  try_countersign, try_disable, try_offset, with_server,
+  add_referee, with_meet, add_jump, add_sprint, entry, hand_time, legal_jump, joined, referee,
+  signed_in, try_correct, try_countersign, try_disable, try_offset, with_server,
 }
 
 with scenarios
@@ -170,6 +170,22 @@ test "a disabled official's pending mark needs a referee, or two other officials
 
     // Other officials' marks are countersigned as usual.
     expect try_countersign(bo, ids[2]).text_at("status") == "certified"
+  })
+}
+
+test "nobody can countersign a disabled referee's pending mark until it's corrected" {
+  with_meet(meet => {
+    id = meet.rita.post("/marks", entry(meet.jump, legal_jump)).int_at("id")
+    add_referee("ruth", disabling: "Rita")
+    for by in [signed_in("ruth"), meet.ann] {
+      refusal = try_countersign(by, id)
+      expect refusal.status() == 403 and refusal.contains("must be corrected first")
+    }
+
+    expect try_correct(meet.ann, id, 1, meet.jump, legal_jump).status() == 200
+    signed = try_countersign(meet.bo, id, 2)
+    expect ["status", "entered_by", "countersigned_by"].map(field => signed.text_at(field))
+      == ["certified", "ann", "bo"]
   })
 }
 

@@ -6,8 +6,8 @@ import keys
 import server/scenarios { Reply, TestClient }
 import ./athletics { Wind }
 import ./scenes {
-  add_jump, add_sprint, entry, joined, referee, try_correct, try_countersign, try_offset,
-  with_server,
+  add_referee, signed_in, add_jump, add_sprint, entry, joined, referee, try_correct,
+  try_countersign, try_offset, with_server,
 }
 
 with scenarios
@@ -23,7 +23,7 @@ table Event | id: Int | distance_m: Int? | limit: Int {
   decathlon | 4       | 100              | 40
 }
 
-type Official = ann | bo | rita  // Rita is the referee.
+type Official = ann | bo | rita | ruth  // Rita and Ruth are the referees.
 type Reading = Int where -2 <= it <= 41
 type Amount = Int where 9_990 <= it <= 10_010
 data Attempt { event: Event, amount: Amount, is_by_hand: Bool, wind: Reading? }
@@ -35,11 +35,12 @@ type Step =
   | correct(by: Official, position: u8, is_stale: Bool, attempt: Attempt)
   | withdraw(by: Official, position: u8)
   | set_offset(is_for_200_m: Bool, thousandths: u8)
+  | disable_rita
 
 type Steps = List<Step> where it.size <= 12
 
 data Mark { id: Int, revision: Int, attempt: Attempt, signers: List<Official> }
-data Meet { marks: List<Mark> = [], offsets: Map<Int, Int> = Map() }
+data Meet { marks: List<Mark> = [], offsets: Map<Int, Int> = Map(), is_rita_disabled: Bool = false }
 
 fn decimal(units: Int, places: Int) -> Text {
   (sign, scale) = (if units < 0 { "-" } else { "" }, 10.pow(places))
@@ -112,23 +113,31 @@ fn Meet.take_step(edit self, step: Step, clients: [TestClient]) {
     :enter(by, attempt) => {
       body = entry(attempt.event.id, attempt.fields(), "athlete {attempt.amount}")
       reply = clients[Int(by)].post("/marks", body)
-      if is_done(reply, if @lacks_offset(attempt) { 409 } else { 201 }) {
+      if @is_done(by, reply, if @lacks_offset(attempt) { 409 } else { 201 }) {
         @marks.push(Mark { id: reply.int_at("id"), revision: 1, attempt, signers: [by] })
       }
     }
     :countersign(by, position, is_stale) => {
-      edit mark = @marks[wrapped(@marks, position) else return]
+      at = wrapped(@marks, position) else return
+      mark = @marks[at]
       reply =
         try_countersign(clients[Int(by)], mark.id, mark.revision - if is_stale { 1 } else { 0 })
-      is_refused = is_stale or mark.signers.has(by) or mark.signers.size == 2
-      if is_done(reply, if is_refused { 409 } else { 200 }) { mark.signers.push(by) }
+      status = if is_stale or mark.signers.has(by) or mark.signers.size == 2 {
+        409
+      } else if @is_rita_disabled and mark.signers[0] == :rita {
+        403
+      } else {
+        200
+      }
+
+      if @is_done(by, reply, status) { @marks[at].signers.push(by) }
     }
     :correct(by, position, is_stale, attempt) => {
       at = wrapped(@marks, position) else return
       mark = @marks[at]
       status = if is_stale or @lacks_offset(attempt) {
         409
-      } else if mark.signers.size == 2 and by != :rita {
+      } else if mark.signers.size == 2 and by is :ann | :bo {
         403
       } else {
         200
@@ -137,21 +146,25 @@ fn Meet.take_step(edit self, step: Step, clients: [TestClient]) {
       revision = mark.revision - if is_stale { 1 } else { 0 }
       fields = "\"revision\":{revision},{attempt.fields()}"
       body = entry(attempt.event.id, fields, "athlete {attempt.amount}")
-      if is_done(clients[Int(by)].put("/marks/{mark.id}", body), status) {
+      if @is_done(by, clients[Int(by)].put("/marks/{mark.id}", body), status) {
         @marks[at] = Mark { id: mark.id, revision: revision + 1, attempt, signers: [by] }
       }
     }
     :withdraw(by, position) => {
       at = wrapped(@marks, position) else return
       reply = clients[Int(by)].delete("/marks/{@marks[at].id}")
-      if is_done(reply, if by == :rita { 204 } else { 403 }) { @marks.remove(at) }
+      if @is_done(by, reply, if by is :rita | :ruth { 204 } else { 403 }) { @marks.remove(at) }
     }
     :set_offset(is_for_200_m, thousandths) => {
       (distance, offset) = (if is_for_200_m { 200 } else { 100 }, Int(thousandths))
       is_in_use = @marks.any(mark => mark.attempt.hand_distance() == distance)
       is_refused = is_in_use and @offsets.get(distance) != offset
-      reply = try_offset(clients[Int(Official.rita)], distance, decimal(offset, 3))
-      if is_done(reply, if is_refused { 409 } else { 200 }) { @offsets[distance] = offset }
+      reply = try_offset(clients[Int(Official.ruth)], distance, decimal(offset, 3))
+      if @is_done(:ruth, reply, if is_refused { 409 } else { 200 }) { @offsets[distance] = offset }
+    }
+    :disable_rita => {
+      add_referee("ruth", disabling: "rita")
+      @is_rita_disabled = true
     }
   }
 }
@@ -160,9 +173,10 @@ fn wrapped(marks: [Mark], position: u8) -> Int? {
   if marks.is_empty() { none } else { Int(position) % marks.size }
 }
 
-fn is_done(reply: Reply, status: Int) -> Bool {
-  expect reply.status() == status
-  status < 300
+// `status` is the one that's expected if the caller is still let in.
+fn Meet.is_done(self, by: Official, reply: Reply, status: Int) -> Bool {
+  expect reply.status() == if by == :rita and @is_rita_disabled { 401 } else { status }
+  reply.status() < 300
 }
 
 fn Meet.expect_shown(self, official: TestClient) {
@@ -202,7 +216,7 @@ fn Meet.expect_listed(self, clerk: TestClient, include_rejected: Bool) {
 }
 
 // Generated steps seldom get as far as a second signature, so each meet opens with a certified mark
-// in every event, entered in reverse order, and one that's pending.
+// in every event, entered in reverse order, and an official's and a referee's that are pending.
 test "the server agrees with a plain model" (
   opening: [Attempt; 4],
   pending: Attempt,
@@ -210,7 +224,9 @@ test "the server agrees with a plain model" (
 ) {
   set_time_limit(5m)
   with_server(() => {
-    (clients, clerk) = ([joined("ann"), joined("bo"), referee()], joined("cleo", "clerk"))
+    add_referee("ruth")
+    clients = [joined("ann"), joined("bo"), referee(), signed_in("ruth")]
+    clerk = joined("cleo", "clerk")
     for event in Event.all {
       limit = Wind.units(event.limit)
       expect event.id
@@ -228,7 +244,7 @@ test "the server agrees with a plain model" (
       meet.take_step(:countersign(:bo, u8(meet.marks.size - 1), false), clients)
     }
 
-    meet.take_step(:enter(:bo, pending), clients)
+    for by in [Official.bo, Official.rita] { meet.take_step(:enter(by, pending), clients) }
     for step in steps {
       meet.take_step(step, clients)
       meet.expect_listed(clerk, include_rejected: false)
