@@ -80,6 +80,7 @@ A mark's `verdict` is `eligible`, `wind_assisted` or `wind_missing`, and its `of
 - No change to a decision adds a signature other than its caller's, or alters the mark while someone else's signature stays on it. Only a referee's change alters a certified one.
 - Of the marks that the database returns for the clerk's list, exactly those with two different signers and, unless rejections were asked for, a legal wind reading are written, once each and in order.
 - Each cell of a mark's row is handed to the CSV writer with that mark's own value. Its numbers read back exactly, and a missing reading is neither a number nor a blank.
+- A start disables a referee only if it has found another who is working, and goes on to cancel the invitations exactly when it has disabled one. The server doesn't listen if that step fails. That the step runs for the name in `DISABLE_REFEREE`, finding the referees, and what disabling and cancelling do are only tested.
 
 The proofs stop at the database and at the libraries. They don't say which rows a query finds or a write saves, or that a request was read rightly and came from whom it claims. Where one says that something is accepted, that's by the decision's own rules, and it's only tested that the route lets it through. None is about signing in or sessions. A signer is an account, and no proof says that two accounts are two people.
 

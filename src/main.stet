@@ -34,7 +34,13 @@ claim never uses Db.write except [
 // No other route may vouch for someone without their password, since it could then sign as them.
 claim never uses auth.any_sign_in_as except [sessions.end_other_sessions]
 
+// A referee who is to be disabled is out before anything is answered.
+claim before http.serve { referees.disable_from_settings returned _ }
+
 fn add_routes(edit router: http.Router<Text>) {
+  // A route can only act on accounts below its caller's rank, so none can disable a referee.
+  claim never uses members.allowed_by_app
+
   sessions.add_routes(edit router)
   people.add_routes(edit router)
   events.add_routes(edit router)

@@ -17,6 +17,19 @@ pub fn disable_from_settings() {
 }
 
 fn disable(edit tx: Tx, referee: members.Member) {
+  // Only the referee who was named is disabled, and never the last one.
+  claim before members.disable(_, id, _, _) {
+    id == referee.id
+      and last working_referees returned working
+      and working.any(other => other != id)
+  }
+
+  // Invitations are cancelled exactly when someone is disabled.
+  claim before invitations.cancel_all(_) { members.disable returned _ }
+  claim if succeeds {
+    after members.disable(_, _, _, _) returned _ { invitations.cancel_all returned _ }
+  }
+
   working = working_referees(edit tx)
   if not working.has(referee.id) { return }
   if working.all(id => id == referee.id) {
