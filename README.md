@@ -99,3 +99,4 @@ The proofs stop at the database and at the libraries. They don't say which rows 
 - Who the caller is, which routes each role may use, how long sessions and invitations last, the limit on sessions, disabling, and that nobody else can tell where an official is signed in.
 - Ending other sessions. That includes a tablet that countersigns, uploads, changes the password or ends the phone's session at the same moment, one whose idle hour is just running out, and a fault at each step.
 - Cancelling invitations. Generated sequences are compared with a plain model of which codes work, and a join, a new invitation or a fault is put in the middle of a cancellation.
+- Disabling a referee, and each start that must fail. That includes a fault at each step of the start. On the built server, a thief keeps inviting on one copy while another shuts them out, and two copies start at once to disable each other's referee.

@@ -99,3 +99,17 @@ test "two referees can't disable each other, and each cancels the other's codes"
     expect is_refused(code)
   })
 }
+
+test "a start that's cut short never leaves the referee disabled and her codes working" {
+  set_time_limit(5m)
+  with_server(() => {
+    add_referee("ruth")
+    rita = referee()
+    code = invited(rita, "dee")
+
+    // After a fault it's started again, and cancels nothing if Rita is disabled by then.
+    simulate(() => add_referee("ruth", disabling: "rita"))
+    expect rita.get("/people").status() == 401
+    expect is_refused(code)
+  })
+}
