@@ -1,7 +1,7 @@
 # Notes
 
 ## Open questions about the spec
-None.
+- **May an official who becomes the new referee countersign the marks that they entered as an official?** Nothing stops it, even once that account is disabled, since a referee may countersign a disabled official's marks and the program can't tell that they're one person. README.md tells them not to. Stopping it would take barring referees from those marks too.
 
 ## What must always hold
 1. A mark whose wind reading is missing is never eligible, and is never treated as calm.

@@ -35,7 +35,7 @@ In a second shell, take one mark from the track to the list:
 ## If a referee's password is stolen or forgotten
 No route can disable a referee, since a thief could use it first. Whoever runs the server does it, and it can't be undone.
 
-1. Start the server with the old referee's name in `DISABLE_REFEREE`, and a new referee unless another is left. The new name must be one that nobody in the meet has, even by invitation.
+1. Start the server again with the old referee's name in `DISABLE_REFEREE`, and a new referee unless another is left. The new name must be one that nobody in the meet has, even by invitation. If the new referee was an official until now, they should disable that account, and not countersign the marks that they entered from it.
 
        export DISABLE_REFEREE=rita REFEREE_NAME=ruth REFEREE_PASSWORD='another long secret'
        kit/bin/with-database tmp/main

@@ -78,6 +78,24 @@ test "a start that names no referee, or the last one, fails and changes nothing"
   })
 }
 
+test "a start that fails can be put right, and keeps a referee whom it added" {
+  with_server(() => {
+    kill()
+    expect_no_start(
+      "DISABLE_REFEREE=rita REFEREE_NAME=ruth REFEREE_PASSWORD=x",
+      "no working referee",
+    )
+    expect_no_start(
+      "DISABLE_REFEREE=rota REFEREE_NAME=ruth REFEREE_PASSWORD=ruths-secret",
+      "isn't a referee",
+    )
+
+    start(["DISABLE_REFEREE=rita"])
+    expect try_login("ruth", "ruths-secret").text_at("role") == "referee"
+    expect try_login("rita", password_of("rita")).status() == 403
+  })
+}
+
 test "a disabled referee doesn't count as one who is left, nor a disabled official as a referee" {
   with_meet(meet => {
     expect try_disable(meet.rita, "ann").status() == 204
