@@ -1,7 +1,7 @@
 # Notes
 
 ## Open questions about the spec
-- **May an official who becomes the new referee countersign the marks that they entered as an official?** Nothing stops it, even once that account is disabled, since a referee may countersign a disabled official's marks and the program can't tell that they're one person. README.md tells them not to. Stopping it would take barring referees from those marks too.
+None.
 
 ## What must always hold
 1. A mark whose wind reading is missing is never eligible, and is never treated as calm.
@@ -14,6 +14,9 @@
 8. Once I end my other sessions, no code that was made on the tablet I left lets anyone join.
 9. A disabled referee can do nothing, and the meet always has a referee who isn't disabled.
 10. A referee who comes back under a new account can't countersign a mark that their disabled one entered.
+11. A mark never changes without its step, and no step is ever altered or lost.
+12. If I apply the later steps' `added` and `removed` to the list that I downloaded, I get exactly today's list, even while officials are working.
+13. An earlier signature in the history never counts toward certifying a later revision.
 
 ## Other rules that a user would notice
 - A time that is already a whole hundredth stays: 10.2 + 0.24 is 10.44, and 10.2 + 0.241 is 10.45.
@@ -25,9 +28,17 @@
 - A rejected mark is kept and countersigned like any other. In the CSV a missing reading is `NWI`, since a spreadsheet takes a blank for 0.
 - The list has certified rejections only if the clerk asks for them, so that nobody takes a rejected mark for a record.
 - Different officials are different accounts, and the list names both. The referee is trusted to give each person one working account at a time, and not to invent an official or use a real one's code.
+- An official who becomes the referee is trusted not to countersign their own earlier marks.
 - A performance that's entered twice isn't refused, since an athlete can match their own mark. If both entries are countersigned, it's listed twice.
 - Any official may correct a pending mark, as when its reading turns up. Only a referee may correct a certified one, which is then pending again.
-- Corrections and withdrawals keep no history. A correction replaces the earlier values, so a countersigner sees only that the revision is higher. Withdrawing a mark deletes it, even if it was certified.
+- A correction or a withdrawal needs a reason of 1 to 500 characters, not all blank, which is kept exactly as it's sent. A withdrawal also names the revision that the referee has read.
+- A withdrawn mark is left only in the history, even if it was certified, and its id is never used again.
+- Each entry, countersignature, correction and withdrawal is one step, even a correction that changes nothing. A refused request, or a retry with the same `Idempotency-Key`, adds none.
+- Steps are numbered from 1 across the meet, without gaps, in the order in which they took effect.
+- A step keeps its revision's values for good, and doesn't stand in the way of changing an offset or deleting an event.
+- A step's `list` is about the ordinary list, so certifying, correcting or withdrawing a rejected mark has none.
+- `was_rejected` is true exactly when an earlier revision in the mark's own history was `wind_assisted` or `wind_missing`. It changes no verdict and bars no signature, and a mark that's withdrawn and entered again starts afresh.
+- In a meet that began before history was kept, each signature that stood became a step, in order of signing. A countersignature comes after its own entry, whatever the clocks said.
 - An event can't be edited, and can be deleted only while it has no marks. To change an offset, first withdraw the hand times at its distance.
 - The list can be downloaded at any time, and has what's certified at that moment, in the order of events and then of entry.
 - A session ends after an hour without use, or 24 hours after signing in. Ending one leaves the signatures that it made.
