@@ -7,6 +7,7 @@ limits src/main.stet
 
   // One file says which rows a statement can reach. Plain SQL can reach any.
   only src/access may use server/tables
+  only src/steps may use src/access.steps_to_add, src/access.step_counter
 
   // A decision has no one owner, so its group's key takes this opt-out. So do the statements on
   // the library's tables of accounts and codes.

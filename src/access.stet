@@ -70,3 +70,16 @@ pub type Signatures {}
 Signatures is tables.Shared { name = "signature" }
 
 pub fn signatures() -> sql.Rows<Signatures> { Signatures.rows().read_only() }
+
+// Only steps.stet may write these two, as package.stet says.
+
+pub type Steps {}
+Steps is tables.Shared { name = "step" }
+
+pub fn steps() -> sql.Rows<Steps> { Steps.rows().read_only() }
+pub fn steps_to_add() -> sql.Writable<Steps, sql.Everyone> { Steps.rows() }
+
+pub type StepCounter {}
+StepCounter is tables.Shared { name = "step_counter" }
+
+pub fn step_counter() -> sql.Writable<StepCounter, sql.Everyone> { StepCounter.rows() }

@@ -114,5 +114,36 @@ pub Migrations is db.Schema {
           where event.id = mark.event_id)
         """,
     ).ignorable(),
+    // A step refers to no mark or event, since it outlasts them. An older build would change marks
+    // without their steps, so it mustn't start.
+    db.step(
+      "create_step",
+      """
+        create table step (
+          step bigint primary key,
+          mark_id bigint not null,
+          action text not null check (action in ('entered', 'countersigned', 'corrected', 'withdrawn')),
+          official_id text not null references st_member,
+          at timestamptz not null,
+          reason text,
+          revision bigint not null,
+          changed text[],
+          list text check (list in ('added', 'removed')),
+          event_id bigint not null,
+          event text not null,
+          athlete text not null,
+          seconds numeric(8, 3),
+          timing text,
+          metres numeric(6, 2),
+          wind_mps numeric(3, 1),
+          wind_limit_mps numeric(2, 1) not null,
+          offset_seconds numeric(5, 3),
+          official_mark numeric(7, 2) not null,
+          verdict text not null,
+          unique (mark_id, revision, action));
+        create table step_counter (last_step bigint not null);
+        insert into step_counter values (0)
+        """,
+    ).block_rollback(),
   ]
 }

@@ -1,11 +1,12 @@
 // A decision is a judged mark and the signatures on it. They're locked, changed and saved together,
-// and `update` is the only way to write either.
+// and `update` is the only way to write either. It records each change's step as it does.
 import error
 import sql { Row }
 import server/db { Tx }
 import server/db_group
 import ./access { Official, Role }
 import ./judging { Mark }
+import ./steps { Action, ListChange, Step }
 
 // The mark as it now stands. A signer names the revision that they've read.
 pub data Revision is Row { mark: Mark, revision: Int }
@@ -39,6 +40,15 @@ fn Decision.is_valid(self) -> Bool {
 
 fn Decision.is_certified(self) -> Bool { @current is not none and @signatures.size >= 2 }
 
+// Returns `change` if the mark is on the clerk's ordinary list.
+fn Decision.if_listed(self, change: ListChange) -> ListChange? {
+  if @is_certified() and @current?.mark.verdict == :eligible { change } else { none }
+}
+
+fn Signer.step(self, action: Action, on: Revision, list: ListChange?) -> Step {
+  Step { action, official_id: @id, at: @now, revision: on.revision, list, mark: on.mark }
+}
+
 // Says that `signer` has just put `mark` forward, and that nobody else has signed it.
 spec fn is_newly_entered(decision: Decision, signer: Signer, mark: Mark) -> Bool {
   decision.current is some(current)
@@ -49,11 +59,13 @@ spec fn is_newly_entered(decision: Decision, signer: Signer, mark: Mark) -> Bool
 }
 
 // Whoever enters a mark is the first to sign it.
-pub fn Decision.enter(edit self, signer: Signer, mark: Mark) {
+pub fn Decision.enter(edit self, signer: Signer, mark: Mark) -> Step {
   require @current is none
   claim is_newly_entered(self, signer, mark)
 
-  @begin_revision(signer, Revision { mark, revision: 1 })
+  first = Revision { mark, revision: 1 }
+  @begin_revision(signer, first)
+  signer.step(:entered, first, none)
 }
 
 // Any earlier signatures were for another mark, so they go.
@@ -64,7 +76,7 @@ fn Decision.begin_revision(edit self, signer: Signer, take revision: Revision) {
 }
 
 // `seen` is the revision that the signer has read.
-pub fn Decision.countersign(edit self, signer: Signer, seen: Int) {
+pub fn Decision.countersign(edit self, signer: Signer, seen: Int) -> Step {
   claim succeeds
     == (old @current is some(current)
       and current.revision == seen
@@ -83,7 +95,7 @@ pub fn Decision.countersign(edit self, signer: Signer, seen: Int) {
     @signatures.get(signer.id) == Signature { capacity: :countersigned, signed_at: signer.now }
   }
 
-  @check_revision(seen)
+  signed = @check_revision(seen)
   if @signatures.has(signer.id) {
     fail error.conflict("you've signed this decision already", code: "already_signed")
   }
@@ -103,46 +115,55 @@ pub fn Decision.countersign(edit self, signer: Signer, seen: Int) {
   }
 
   @signatures[signer.id] = Signature { capacity: :countersigned, signed_at: signer.now }
+  signer.step(:countersigned, signed, @if_listed(:added))
 }
 
 // Replaces the mark, which then needs a new countersignature.
-pub fn Decision.correct(edit self, signer: Signer, seen: Int, mark: Mark) {
+pub fn Decision.correct(edit self, signer: Signer, seen: Int, mark: Mark) -> Step {
   claim succeeds
     == (old @current is some(before)
       and before.revision == seen
       and (signer.is_referee or (old @signatures).size < 2))
   claim if succeeds { is_newly_entered(self, signer, mark) and not @is_certified() }
 
-  @check_revision(seen)
+  _ = @check_revision(seen)
   if @is_certified() and not signer.is_referee {
     fail error.forbidden("only a referee can correct a certified decision")
   }
 
-  @begin_revision(signer, Revision { mark, revision: seen + 1 })
+  next = Revision { mark, revision: seen + 1 }
+  step = signer.step(:corrected, next, @if_listed(:removed))
+  @begin_revision(signer, next)
+  step
 }
 
-pub fn Decision.withdraw(edit self, signer: Signer) {
+pub fn Decision.withdraw(edit self, signer: Signer) -> Step {
   claim succeeds == (signer.is_referee and old @current is not none)
   claim if succeeds { @current is none and @signatures.is_empty() }
 
   if not signer.is_referee { fail error.forbidden("only a referee can withdraw a mark") }
-  if @current is none { fail error.not_found() }
+  last = @current else fail error.not_found()
+  step = signer.step(:withdrawn, last, @if_listed(:removed))
   self = Decision {}
+  step
 }
 
-fn Decision.check_revision(self, seen: Int) {
+// Returns the current revision, if that's the one that was seen.
+fn Decision.check_revision(self, seen: Int) -> Revision {
   current = @current else fail error.not_found()
   if current.revision != seen {
     fail error.conflict("the mark is now at revision {current.revision}", code: "stale_revision")
   }
+
+  current
 }
 
 // These claims are proved of every change that the program passes to `update`.
 fn keep_rules(
   edit decision: Decision,
   signer: Signer,
-  change: pure fn(edit Decision, Signer) fails error.Error,
-) {
+  change: pure fn(edit Decision, Signer) -> Step fails error.Error,
+) -> Step {
   claim if succeeds and (old decision).is_valid() { decision.is_valid() }
 
   // Nobody signs for someone else, or changes a mark under someone else's signature.
@@ -200,7 +221,7 @@ pub fn update(
   edit tx: Tx,
   official: Official,
   id: Int,
-  change: pure fn(edit Decision, Signer) fails error.Error,
+  change: pure fn(edit Decision, Signer) -> Step fails error.Error,
 ) {
   // A change is made in its caller's name and with their rank.
   claim before keep_rules(_, signer, _) {
@@ -216,13 +237,22 @@ pub fn update(
   }
 
   key = db_group.key(["{id}"])
-  _ = db_group.update(edit tx, key, Decision {}, Decision.tables, Decision.is_valid, decision => {
-    // What's saved is what `keep_rules` made of what was loaded.
-    claim before keep_rules(loaded, _, _) { loaded == old decision }
-    claim if succeeds {
-      any keep_rules(changed, _, _) returned _ { changed == decision }
-    }
+  (step, _) = db_group.update(
+    edit tx,
+    key,
+    Decision {},
+    Decision.tables,
+    Decision.is_valid,
+    decision => {
+      // What's saved is what `keep_rules` made of what was loaded.
+      claim before keep_rules(loaded, _, _) { loaded == old decision }
+      claim if succeeds {
+        any keep_rules(changed, _, _) returned _ { changed == decision }
+      }
 
-    keep_rules(edit decision, signer, change)
-  })
+      keep_rules(edit decision, signer, change)
+    },
+  )
+
+  steps.record(edit tx, id, step)
 }

@@ -16,6 +16,7 @@ import ./certified_list
 import ./database
 import ./decisions
 import ./events
+import ./history
 import ./invitations
 import ./marks
 import ./people
@@ -46,6 +47,7 @@ fn add_routes(edit router: http.Router<Text>) {
   events.add_routes(edit router)
   marks.add_routes(edit router)
   certified_list.add_routes(edit router)
+  history.add_routes(edit router)
   router.health("/healthz", () => true)
 }
 

@@ -10,6 +10,8 @@ import ./scenes {
 with scenarios
 with Keys, keys.KeyChecks = scenes.fake_keys()
 
+const clerk_reads: Str = "/certified.csv /marks/:id/history"
+
 fn set_up_team(name: Str) -> Customer {
   (rita, official, clerk) = (referee(), joined(name), joined("{name} clerk", "clerk"))
   _ = add_jump("{name} spare")  // Only an event without marks can be deleted.
@@ -24,7 +26,7 @@ fn set_up_team(name: Str) -> Customer {
   Customer {
     people: [rita, official, clerk],
     refused: [
-      (clerk, "/* except /certified.csv /sessions/* /login /logout /join /password /healthz"),
+      (clerk, "/* except {clerk_reads} /sessions/* /login /logout /join /password /healthz"),
       (official, "/people/*"),
       (official, "POST PUT DELETE /events/*"),
       (official, "PUT /offsets/*"),

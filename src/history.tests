@@ -1,0 +1,73 @@
+import keys
+import server/scenarios { TestClient, anonymous }
+import ./scenes {
+  add_sprint, entry, joined, legal_jump, try_correct, try_countersign, try_offset, with_meet,
+}
+
+with scenarios
+with Keys, keys.KeyChecks = scenes.fake_keys()
+
+// Returns a line for each of a mark's steps, with the named fields joined by bars. One that the
+// step lacks is a dash.
+fn steps_of(reader: TestClient, id: Int, names: Str) -> List<Text> {
+  page = json.parse(reader.get("/marks/{id}/history").body)
+  page.at("items").items().map(step => {
+    var fields = Map<Text, Text>()
+    for field in step.entries() {
+      fields[field.name] = field.value.as_text() else field.value.json()
+    }
+
+    names.words().map(name => fields.get(name) else "-").join("|")
+  })
+}
+
+test "steps are numbered across the meet, and a mark's come in pages, oldest first" {
+  with_meet(meet => {
+    for _ in 0..2 { _ = meet.ann.post("/marks", entry(meet.jump, legal_jump)) }
+    _ = try_correct(meet.bo, 1, 1, meet.jump, `"metres":7.25,"wind_mps":1.0`)
+    signed = try_countersign(meet.ann, 1, 2)
+    _ = meet.rita.delete("/marks/1")
+
+    cleo = joined("cleo", "clerk")
+    expect steps_of(cleo, 1, "step mark_id action by revision list metres") == [
+      "1|1|entered|ann|1|-|7.52",
+      "3|1|corrected|bo|2|-|7.25",
+      "4|1|countersigned|ann|2|added|7.25",
+      "5|1|withdrawn|rita|2|removed|7.25",
+    ]
+    expect steps_of(cleo, 1, "at")[1..3]
+      == ["entered_at", "countersigned_at"].map(at => signed.text_at(at))
+    expect steps_of(cleo, 2, "step action") == ["2|entered"]
+
+    rest = cleo.get("/marks/1/history?after={cleo.get("/marks/1/history?limit=3").text_at("next")}")
+    expect rest.int_at("items.size") == 1 and rest.int_at("items.0.step") == 5
+    expect cleo.get("/marks/99/history").status() == 404
+    expect anonymous().get("/marks/1/history").status() == 401
+  })
+}
+
+test "steps keep their values when the offset changes and the event is deleted" {
+  with_meet(meet => {
+    sprint = add_sprint("100 m", 100)
+    _ = try_offset(meet.rita, 100, "0.24")
+    windy_time = `"seconds":10.2,"timing":"hand","wind_mps":2.1`
+    id = meet.ann.post("/marks", entry(sprint, windy_time)).int_at("id")
+    expect meet.rita.delete("/marks/{id}").status() == 204
+
+    expect try_offset(meet.rita, 100, "0.14").status() == 200
+    expect meet.rita.delete("/events/{sprint}").status() == 204
+    again = meet.ann.post("/marks", entry(add_sprint("100 m", 100, 4.0), windy_time))
+    expect again.int_at("id") != id
+    expect again.json_at("official_mark") == "10.34" and again.text_at("verdict") == "eligible"
+
+    expect steps_of(
+      meet.ann,
+      id,
+      "action list event offset_seconds official_mark wind_limit_mps verdict",
+    )
+      == [
+        "entered|-|100 m|0.240|10.44|2.0|wind_assisted",
+        "withdrawn|-|100 m|0.240|10.44|2.0|wind_assisted",
+      ]
+  })
+}
