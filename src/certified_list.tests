@@ -2,7 +2,7 @@ import keys
 import server/scenarios { TestClient, anonymous }
 import ./scenes {
   add_jump, add_sprint, entry, joined, legal_jump, referee, try_correct, try_countersign,
-  try_disable, try_offset, with_server,
+  try_disable, try_offset, try_withdraw, with_server,
 }
 
 with scenarios
@@ -56,7 +56,7 @@ test "a mark leaves the list when it's corrected or withdrawn" {
 
     _ = try_countersign(ann, id, 2)
     expect lines_for(rita) == ["1|Long jump|Ada|7.25|eligible|0.0|2.0||||7.25|rita|ann"]
-    _ = rita.delete("/marks/{id}")
+    _ = try_withdraw(rita, id, 2)
     expect lines_for(rita).is_empty()
   })
 }

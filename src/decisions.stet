@@ -6,7 +6,7 @@ import server/db { Tx }
 import server/db_group
 import ./access { Official, Role }
 import ./judging { Mark }
-import ./steps { Action, ListChange, Step }
+import ./steps { Action, ListChange, Reason, Step }
 
 // The mark as it now stands. A signer names the revision that they've read.
 pub data Revision is Row { mark: Mark, revision: Int }
@@ -119,31 +119,36 @@ pub fn Decision.countersign(edit self, signer: Signer, seen: Int) -> Step {
 }
 
 // Replaces the mark, which then needs a new countersignature.
-pub fn Decision.correct(edit self, signer: Signer, seen: Int, mark: Mark) -> Step {
+pub fn Decision.correct(edit self, signer: Signer, seen: Int, mark: Mark, reason: Reason) -> Step {
   claim succeeds
     == (old @current is some(before)
       and before.revision == seen
       and (signer.is_referee or (old @signatures).size < 2))
   claim if succeeds { is_newly_entered(self, signer, mark) and not @is_certified() }
 
-  _ = @check_revision(seen)
+  replaced = @check_revision(seen)
   if @is_certified() and not signer.is_referee {
     fail error.forbidden("only a referee can correct a certified decision")
   }
 
   next = Revision { mark, revision: seen + 1 }
-  step = signer.step(:corrected, next, @if_listed(:removed))
+  step = Step {
+    ..signer.step(:corrected, next, @if_listed(:removed)),
+    reason,
+    changed: steps.changed_fields(replaced.mark.entry, mark.entry),
+  }
+
   @begin_revision(signer, next)
   step
 }
 
-pub fn Decision.withdraw(edit self, signer: Signer) -> Step {
-  claim succeeds == (signer.is_referee and old @current is not none)
+pub fn Decision.withdraw(edit self, signer: Signer, seen: Int, reason: Reason) -> Step {
+  claim succeeds == (signer.is_referee and old @current is some(before) and before.revision == seen)
   claim if succeeds { @current is none and @signatures.is_empty() }
 
   if not signer.is_referee { fail error.forbidden("only a referee can withdraw a mark") }
-  last = @current else fail error.not_found()
-  step = signer.step(:withdrawn, last, @if_listed(:removed))
+  withdrawn = @check_revision(seen)
+  step = Step { ..signer.step(:withdrawn, withdrawn, @if_listed(:removed)), reason }
   self = Decision {}
   step
 }

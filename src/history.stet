@@ -9,16 +9,16 @@ import server/owned
 import server/verbs { Verbs }
 import ./access
 import ./athletics { Hundredths, Metres, Offset, Seconds, Timing, Verdict, WindLimit, WindReading }
-import ./steps { Action, ListChange, Step }
+import ./steps { Action, Field, ListChange, Recorded }
 
 pub fn add_routes(edit router: http.Router<Text>) {
   router.query("GET /marks/:id/history", show_history)
 }
 
-// A step as it was recorded, with the name of whoever took it.
-data Recorded is Row { step: Int, mark_id: Int, by: Text, event: Text, change: Step }
+// A step, with the name of whoever took it.
+data Signed is Row { recorded: Recorded, by: Text }
 
-fn all_steps() -> sql.Rows<Recorded> {
+fn all_steps() -> sql.Rows<Signed> {
   """
     select step.*, official.name as by
     from {access.steps()} join {members_sql.member_names()} official on official.id = step.official_id
@@ -31,7 +31,9 @@ data View is Json {
   action: Action,
   by: Text,
   at: Moment,
+  reason: Text?,
   revision: Int,
+  changed: List<Field>?,
   list: ListChange?,
   event: Text,
   athlete: Text,
@@ -45,17 +47,20 @@ data View is Json {
   metres: Metres?,
 }
 
-fn Recorded.view(self) -> View {
-  (mark, entry) = (@change.mark, @change.mark.entry)
+fn Signed.view(self) -> View {
+  change = @recorded.change
+  (mark, entry) = (change.mark, change.mark.entry)
   View {
-    step: @step,
-    mark_id: @mark_id,
-    action: @change.action,
+    step: @recorded.step,
+    mark_id: @recorded.mark_id,
+    action: change.action,
     by: @by,
-    at: @change.at,
-    revision: @change.revision,
-    list: @change.list,
-    event: @event,
+    at: change.at,
+    reason: change.reason,
+    revision: change.revision,
+    changed: change.changed,
+    list: change.list,
+    event: @recorded.event,
     athlete: entry.athlete,
     official_mark: mark.official_mark,
     verdict: mark.verdict,
@@ -73,6 +78,6 @@ fn show_history(_: SignedIn<Text>, edit tx: Tx, id: Int, paging: owned.Wanted<20
     fail error.not_found()
   }
 
-  page = tx.page<Recorded>(all_steps().where("mark_id = {id}"), "step", paging.page())
-  Page { items: page.items.map(recorded => recorded.view()), next: page.next }
+  page = tx.page<Signed>(all_steps().where("mark_id = {id}"), "step", paging.page())
+  Page { items: page.items.map(step => step.view()), next: page.next }
 }

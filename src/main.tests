@@ -30,7 +30,7 @@ fn set_up_team(name: Str) -> Customer {
       (official, "/people/*"),
       (official, "POST PUT DELETE /events/*"),
       (official, "PUT /offsets/*"),
-      (official, "DELETE /marks/*"),
+      (official, "/marks/:id/withdraw"),
     ],
   }
 }

@@ -10,6 +10,7 @@ import ./access { Official }
 import ./decisions { Decision }
 import ./judging { Entry, Mark, Terms }
 import ./reports { Report, Status, View }
+import ./steps { Reason }
 
 // A request that's sent again with the same idempotency-key isn't done twice, and is shown the
 // decision as it then stands.
@@ -19,7 +20,7 @@ pub fn add_routes(edit router: http.Router<Text>) {
   router.change_then("POST /marks", enter, show_entered)
   router.change_then("POST /marks/:id/countersign", countersign, find_view)
   router.change_then("PUT /marks/:id", correct, find_view)
-  router.change("DELETE /marks/:id", withdraw)
+  router.change("POST /marks/:id/withdraw", withdraw)
 }
 
 // The id of the mark that a change wrote, from which its reply is made.
@@ -88,21 +89,31 @@ fn countersign(official: Official, edit tx: Tx, id: Int, seen: Seen) -> Saved {
 }
 
 // A whole entry, so that a reading that's left out is missing, and isn't kept from the last one.
-data Correction is Json { revision: Int, entry: format.Flat<Entry> }
+data Correction is Json { revision: Int, reason: Reason, entry: format.Flat<Entry> }
 
 fn correct(official: Official, edit tx: Tx, id: Int, correction: Correction) -> Saved {
-  claim before Decision.correct(_, _, revision, mark) {
-    revision == correction.revision and mark.entry == correction.entry.value
+  claim before Decision.correct(_, _, revision, mark, reason) {
+    revision == correction.revision
+      and mark.entry == correction.entry.value
+      and reason == correction.reason
   }
 
   mark = judge_for_event(edit tx, correction.entry.value)
   decisions.update(edit tx, official, id, (decision, signer) => {
-    decision.correct(signer, correction.revision, mark)
+    decision.correct(signer, correction.revision, mark, correction.reason)
   })
 
   saved(id)
 }
 
-fn withdraw(official: Official, edit tx: Tx, id: Int) {
-  decisions.update(edit tx, official, id, (decision, signer) => decision.withdraw(signer))
+data Withdrawal is Json { revision: Int, reason: Reason }
+
+fn withdraw(official: Official, edit tx: Tx, id: Int, withdrawal: Withdrawal) {
+  claim before Decision.withdraw(_, _, revision, reason) {
+    revision == withdrawal.revision and reason == withdrawal.reason
+  }
+
+  decisions.update(edit tx, official, id, (decision, signer) => {
+    decision.withdraw(signer, withdrawal.revision, withdrawal.reason)
+  })
 }

@@ -4,7 +4,7 @@ import server/scenarios
 import server/test_db
 import ./scenes {
   add_referee, with_meet, add_jump, add_sprint, entry, hand_time, legal_jump, joined, referee,
-  signed_in, try_correct, try_countersign, try_disable, try_offset, with_server,
+  signed_in, try_correct, try_countersign, try_disable, try_offset, try_withdraw, with_server,
 }
 
 with scenarios
@@ -282,9 +282,9 @@ test "a referee withdraws a mark, and can then mend its offset" {
     _ = try_offset(rita, 100, "0.42")
     id = ann.post("/marks", entry(sprint, hand_time)).int_at("id")
     _ = try_countersign(rita, id)
-    expect ann.delete("/marks/{id}").status() == 403
-    expect rita.delete("/marks/{id}").status() == 204
-    expect rita.delete("/marks/{id}").status() == 404
+    expect try_withdraw(ann, id).status() == 403
+    expect try_withdraw(rita, id).status() == 204
+    expect try_withdraw(rita, id).status() == 404
     expect ann.get("/marks/{id}").status() == 404
     expect try_correct(ann, id, 1, sprint, hand_time).status() == 404
 

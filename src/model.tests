@@ -7,7 +7,7 @@ import server/scenarios { Reply, TestClient }
 import ./athletics { Wind }
 import ./scenes {
   add_referee, signed_in, add_jump, add_sprint, entry, joined, referee, try_correct,
-  try_countersign, try_offset, with_server,
+  try_countersign, try_offset, try_withdraw, with_server,
 }
 
 with scenarios
@@ -33,7 +33,7 @@ type Step =
   | enter(by: Official, attempt: Attempt)
   | countersign(by: Official, position: u8, is_stale: Bool)
   | correct(by: Official, position: u8, is_stale: Bool, attempt: Attempt)
-  | withdraw(by: Official, position: u8)
+  | withdraw(by: Official, position: u8, is_stale: Bool)
   | set_offset(is_for_200_m: Bool, thousandths: u8)
   | disable_rita
 
@@ -144,16 +144,19 @@ fn Meet.take_step(edit self, step: Step, clients: [TestClient]) {
       }
 
       revision = mark.revision - if is_stale { 1 } else { 0 }
-      fields = "\"revision\":{revision},{attempt.fields()}"
+      fields = "\"revision\":{revision},\"reason\":\"reason {position}\",{attempt.fields()}"
       body = entry(attempt.event.id, fields, "athlete {attempt.amount}")
       if @is_done(by, clients[Int(by)].put("/marks/{mark.id}", body), status) {
         @marks[at] = Mark { id: mark.id, revision: revision + 1, attempt, signers: [by] }
       }
     }
-    :withdraw(by, position) => {
+    :withdraw(by, position, is_stale) => {
       at = wrapped(@marks, position) else return
-      reply = clients[Int(by)].delete("/marks/{@marks[at].id}")
-      if @is_done(by, reply, if by is :rita | :ruth { 204 } else { 403 }) { @marks.remove(at) }
+      mark = @marks[at]
+      revision = mark.revision - if is_stale { 1 } else { 0 }
+      reply = try_withdraw(clients[Int(by)], mark.id, revision, "reason {position}")
+      status = if by is :ann | :bo { 403 } else if is_stale { 409 } else { 204 }
+      if @is_done(by, reply, status) { @marks.remove(at) }
     }
     :set_offset(is_for_200_m, thousandths) => {
       (distance, offset) = (if is_for_200_m { 200 } else { 100 }, Int(thousandths))

@@ -2,7 +2,8 @@ import keys
 import server/scenarios { kill, run_command, start }
 import ./scenes {
   add_referee, entry, invited, is_refused, password_of, person, referee, signed_in, try_countersign,
-  try_disable, try_end_others, try_invite, try_join, try_login, with_meet, with_server,
+  try_disable, try_end_others, try_invite, try_join, try_login, try_withdraw, with_meet,
+  with_server,
 }
 
 with scenarios
@@ -18,7 +19,7 @@ test "a referee who is disabled at a start is out, with her codes, and her signa
 
     add_referee("ruth", disabling: "Rita")
     expect meet.rita.get("/people").status() == 401
-    expect meet.rita.delete("/marks/{id}").status() == 401
+    expect try_withdraw(meet.rita, id).status() == 401
     expect try_login("rita", password_of("rita")).status() == 403
     expect is_refused(code)
     expect person(signed_in("ruth"), "rita").is_disabled

@@ -138,6 +138,20 @@ pub fn try_countersign(by: TestClient, id: Int, revision: Int = 1) -> Reply {
   by.post("/marks/{id}/countersign", json.object().put("revision", revision).finish())
 }
 
-pub fn try_correct(by: TestClient, id: Int, revision: Int, event_id: Int, fields: Str) -> Reply {
-  by.put("/marks/{id}", entry(event_id, "\"revision\":{revision},{fields}"))
+pub fn try_correct(
+  by: TestClient,
+  id: Int,
+  revision: Int,
+  event_id: Int,
+  fields: Str,
+  reason: Str = "A slip",
+  athlete: Str = "Ada",
+) -> Reply {
+  correction = "\"revision\":{revision},\"reason\":{json.quote(reason)},{fields}"
+  by.put("/marks/{id}", entry(event_id, correction, athlete))
+}
+
+pub fn try_withdraw(by: TestClient, id: Int, revision: Int = 1, reason: Str = "A foul") -> Reply {
+  withdrawal = json.object().put("revision", revision).put("reason", reason)
+  by.post("/marks/{id}/withdraw", withdrawal.finish())
 }

@@ -2,13 +2,34 @@
 // its event and its offset.
 import json { Json }
 import sql { Row }
+import unicode
 import server/db { Tx }
+import server/row
 import ./access
-import ./judging { Mark }
+import ./judging { Entry, Mark }
 
 pub type Action = entered | countersigned | corrected | withdrawn
 pub Action is Json
 pub Action is Row
+
+pub type Reason = Text
+  where it.char_count() <= 500 and not unicode.trim(it).is_empty(), "must have 1 to 500 characters"
+
+// An entry's fields, in the order in which a correction lists those that it changed.
+pub type Field = event_id | athlete | seconds | timing | metres | wind_mps
+pub Field is Json
+pub Field is Row
+
+pub fn changed_fields(before: Entry, after: Entry) -> List<Field> {
+  Field.all.filter(field => match field {
+    :event_id => before.event_id != after.event_id
+    :athlete => before.athlete != after.athlete
+    :seconds => before.seconds != after.seconds
+    :timing => before.timing != after.timing
+    :metres => before.metres != after.metres
+    :wind_mps => before.wind_mps != after.wind_mps
+  })
+}
 
 // What a step did to the clerk's ordinary list.
 pub type ListChange = added | removed
@@ -19,28 +40,27 @@ pub data Step is Row {
   action: Action,
   official_id: Text,
   at: Moment,
+  reason: Reason? = none,
   revision: Int,
-  list: ListChange? = none,
+  changed: List<Field>? = none,
+  list: ListChange?,
   mark: Mark,
 }
+
+// A step as it's stored, with its number and the name that its event had.
+pub data Recorded is Row { step: Int, mark_id: Int, event: Text, change: Step }
 
 // Call this in the transaction that changes the mark.
 //
 // A sequence would leave gaps, and could commit a step behind one that the clerk has already seen.
 // The counter's row stays locked until the commit, so the numbers are committed in order.
-pub fn record(edit tx: Tx, mark_id: Int, step: Step) {
-  (mark, entry) = (step.mark, step.mark.entry)
-  tx.execute("update {access.step_counter()} set last_step = last_step + 1")
-  tx.execute("""
-    insert into {access.steps_to_add()} (
-      step, mark_id, action, official_id, at, revision, list, event_id, event,
-      athlete, seconds, timing, metres, wind_mps,
-      wind_limit_mps, offset_seconds, official_mark, verdict)
-    values (
-      (select last_step from {access.step_counter()}), {mark_id}, {step.action}, {step.official_id},
-      {step.at}, {step.revision}, {step.list}, {entry.event_id},
-      (select event.name from {access.events()} where event.id = {entry.event_id}),
-      {entry.athlete}, {entry.seconds}, {entry.timing}, {entry.metres}, {entry.wind_mps},
-      {mark.wind_limit_mps}, {mark.offset_seconds}, {mark.official_mark}, {mark.verdict})
-    """)
+pub fn record(edit tx: Tx, mark_id: Int, change: Step) {
+  event_id = change.mark.entry.event_id
+  event = row.required(tx.one<Text>("select name from {access.events()} where id = {event_id}"))
+  step = row.required(
+    tx.execute_one<Int>(
+      "update {access.step_counter()} set last_step = last_step + 1 returning last_step"
+    )
+  )
+  tx.insert(access.steps_to_add(), Recorded { step, mark_id, event, change })
 }
