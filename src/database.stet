@@ -145,5 +145,33 @@ pub Migrations is db.Schema {
         insert into step_counter values (0)
         """,
     ).block_rollback(),
+    db_rules.on_update("step_is_never_altered", "step", "false"),
+    db_rules.on_delete("step_is_never_lost", "step", "false"),
+    // These three also stop an older build that's still serving.
+    db_rules.on_insert(
+      "signature_has_its_step",
+      "signature",
+      """
+        exists (
+          select 1 from mark join step on step.mark_id = mark.id and step.revision = mark.revision
+          where mark.id = new.mark_id and step.official_id = new.official_id
+            and step.at = new.signed_at
+            and (step.action = 'countersigned') = (new.capacity = 'countersigned'))
+        """,
+    ),
+    db_rules.on_update(
+      "revision_has_its_step",
+      "mark",
+      """
+        new.revision > old.revision and exists (
+          select 1 from step
+          where step.mark_id = new.id and step.revision = new.revision and step.action = 'corrected')
+        """,
+    ),
+    db_rules.on_delete(
+      "withdrawal_has_its_step",
+      "mark",
+      "exists (select 1 from step where step.mark_id = old.id and step.action = 'withdrawn')",
+    ),
   ]
 }

@@ -84,6 +84,7 @@ test "a wrong mark that got past the database is never shown" {
     enter_one_of_each()
     with db.Pool = db.new_pool(), Db = test_db.of_scene() {
       _ = db.execute("alter table mark drop constraint official_mark_follows_entry")
+      _ = db.execute("alter table mark disable trigger user")
       _ = db.execute("update mark set official_mark = 10.43 where id = 1")
     }
 
@@ -114,6 +115,33 @@ test "the database refuses a mark with another event's limit, or another distanc
       ("update mark set event_id = 5 where id = 1", "offset_is_for_its_distance"),
       ("update event set distance_m = 200 where id = 1", "offset_is_for_its_distance"),
       ("delete from hand_offset where distance_m = 100", "offset_is_for_its_distance"),
+    ]
+    with db.Pool = db.new_pool(), Db = test_db.of_scene() {
+      for (change, rule) in changes {
+        refusal = ("{db.execute(change)} rows changed") catch e { "{e.reason}" }
+        expect refusal == "it broke the rule {rule}"
+      }
+    }
+  })
+}
+
+test "the database refuses to alter or lose a step, or to change a mark without one" {
+  with_server(() => {
+    enter_one_of_each()
+    _ = joined("ann")
+    changes: List<(sql.Statement, Str)> = [
+      ("update step set athlete = 'Bea' where step = 1", "step_is_never_altered"),
+      ("delete from step where step = 3", "step_is_never_lost"),
+      (
+        "insert into signature select 1, id, 'countersigned', now() from st_member where name = 'ann'",
+        "signature_has_its_step",
+      ),
+      ("update mark set athlete = 'Bea' where id = 1", "revision_has_its_step"),
+      ("update mark set athlete = 'Bea', revision = 2 where id = 1", "revision_has_its_step"),
+      (
+        "with unsigned as (delete from signature where mark_id = 1) delete from mark where id = 1",
+        "withdrawal_has_its_step",
+      ),
     ]
     with db.Pool = db.new_pool(), Db = test_db.of_scene() {
       for (change, rule) in changes {
