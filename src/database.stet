@@ -173,5 +173,30 @@ pub Migrations is db.Schema {
       "mark",
       "exists (select 1 from step where step.mark_id = old.id and step.action = 'withdrawn')",
     ),
+    // This follows the rules above, so that an older build can't change a mark once it has run. Two
+    // servers' clocks may differ, so a countersignature is never put before its own entry.
+    db.step(
+      "make_steps_of_signatures",
+      """
+        insert into step (
+          step, mark_id, action, official_id, at, revision, list, event_id, event, athlete, seconds,
+          timing, metres, wind_mps, wind_limit_mps, offset_seconds, official_mark, verdict)
+        select
+          row_number() over (order by
+            greatest(signature.signed_at, entry.signed_at), signature.capacity = 'countersigned', mark.id),
+          mark.id,
+          case when signature.capacity = 'entered' and mark.revision > 1
+            then 'corrected' else signature.capacity end,
+          signature.official_id, signature.signed_at, mark.revision,
+          case when signature.capacity = 'countersigned' and mark.verdict = 'eligible' then 'added' end,
+          mark.event_id, event.name, mark.athlete, mark.seconds, mark.timing, mark.metres,
+          mark.wind_mps, mark.wind_limit_mps, mark.offset_seconds, mark.official_mark, mark.verdict
+        from signature
+        join mark on mark.id = signature.mark_id
+        join event on event.id = mark.event_id
+        join signature entry on entry.mark_id = mark.id and entry.capacity = 'entered';
+        update step_counter set last_step = (select count(*) from step)
+        """,
+    ),
   ]
 }

@@ -1,26 +1,12 @@
 import keys
-import server/scenarios { Reply, TestClient, anonymous }
+import server/scenarios { Reply, anonymous }
 import ./scenes {
-  add_sprint, entry, joined, legal_jump, try_correct, try_countersign, try_offset, try_withdraw,
-  with_meet,
+  add_sprint, entry, joined, legal_jump, steps_of, try_correct, try_countersign, try_offset,
+  try_withdraw, with_meet,
 }
 
 with scenarios
 with Keys, keys.KeyChecks = scenes.fake_keys()
-
-// Returns a line for each of a mark's steps, with the named fields joined by bars. One that the
-// step lacks is a dash.
-fn steps_of(reader: TestClient, id: Int, names: Str) -> List<Text> {
-  page = json.parse(reader.get("/marks/{id}/history").body)
-  page.at("items").items().map(step => {
-    var fields = Map<Text, Text>()
-    for field in step.entries() {
-      fields[field.name] = field.value.as_text() else field.value.json()
-    }
-
-    names.words().map(name => fields.get(name) else "-").join("|")
-  })
-}
 
 test "steps are numbered across the meet, and a mark's come in pages, oldest first" {
   with_meet(meet => {

@@ -9,8 +9,9 @@ import ./athletics { WindLimit }
 import ./database
 import ./main
 
+pub const first_referee: [Str] = ["REFEREE_NAME=rita", "REFEREE_PASSWORD=the password of rita"]
+
 pub fn with_server(scene: fn()) {
-  first_referee: List<Str> = ["REFEREE_NAME=rita", "REFEREE_PASSWORD=the password of rita"]
   test_db.run(main.main, database.Migrations.steps, settings: first_referee, scene)
 }
 
@@ -154,4 +155,18 @@ pub fn try_correct(
 pub fn try_withdraw(by: TestClient, id: Int, revision: Int = 1, reason: Str = "A foul") -> Reply {
   withdrawal = json.object().put("revision", revision).put("reason", reason)
   by.post("/marks/{id}/withdraw", withdrawal.finish())
+}
+
+// Returns a line for each of a mark's steps, with the named fields joined by bars. One that the
+// step lacks is a dash.
+pub fn steps_of(reader: TestClient, id: Int, names: Str) -> List<Text> {
+  page = json.parse(reader.get("/marks/{id}/history").body)
+  page.at("items").items().map(step => {
+    var fields = Map<Text, Text>()
+    for field in step.entries() {
+      fields[field.name] = field.value.as_text() else field.value.json()
+    }
+
+    names.words().map(name => fields.get(name) else "-").join("|")
+  })
 }

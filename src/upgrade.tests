@@ -1,0 +1,91 @@
+// Starts the server on a meet that began before history was kept.
+import keys
+import sql
+import server/db { Schema }
+import server/scenarios { start }
+import server/test_db
+import ./database
+import ./main
+import ./scenes { entry, joined, legal_jump, referee, steps_of, try_correct, try_countersign }
+
+with scenarios
+with Keys, keys.KeyChecks = scenes.fake_keys()
+
+const steps_before_history = 15
+
+// Ann and Bo are only invited, so that a scene can invite them again and sign in as them.
+const old_set_up: Sql = """
+  insert into st_member (id, name, login_name, role, stamp, login)
+  values ('m1', 'ann', 'ann', 1, 'unset$', 'invited'), ('m2', 'bo', 'bo', 1, 'unset$', 'invited');
+  insert into event (name, kind, distance_m, wind_limit_mps)
+  values ('LJ', 'jump', null, 2.0), ('100 m', 'sprint', 100, 2.0);
+  insert into hand_offset values (100, 0.24)
+  """
+
+fn with_old_meet(marks: Sql, scene: fn()) {
+  test_db.run(
+    main.main,
+    database.Migrations.steps[..steps_before_history],
+    settings: scenes.first_referee,
+    inserts: [old_set_up, marks],
+    scene,
+  )
+}
+
+// Ann entered two jumps, Bo corrected the second, and then he countersigned the first.
+const two_jumps: Sql = """
+  insert into mark (revision, event_id, athlete, metres, wind_mps, wind_limit_mps, official_mark, verdict)
+  values (1, 1, 'Ada', 7.50, 1.0, 2.0, 7.50, 'eligible'), (2, 1, 'Bea', 7.40, 1.0, 2.0, 7.40, 'eligible');
+  insert into signature values
+    (1, 'm2', 'countersigned', '2027-03-01 08:03Z'),
+    (2, 'm2', 'entered', '2027-03-01 08:02Z'),
+    (1, 'm1', 'entered', '2027-03-01 08:00Z')
+  """
+
+test "each signature that stands becomes a step, once" {
+  with_old_meet(two_jumps, () => {
+    names = "step action by at revision reason changed list"
+    for _ in 0..2 {
+      expect steps_of(referee(), 1, names) == [
+        "1|entered|ann|2027-03-01T08:00:00.000Z|1|-|-|-",
+        "3|countersigned|bo|2027-03-01T08:03:00.000Z|1|-|-|added",
+      ]
+      expect steps_of(referee(), 2, names) == ["2|corrected|bo|2027-03-01T08:02:00.000Z|2|-|-|-"]
+      start([])
+    }
+
+    expect try_countersign(joined("ann"), 2, 2).text_at("status") == "certified"
+    expect steps_of(referee(), 2, "step action list") == ["2|corrected|-", "4|countersigned|added"]
+  })
+}
+
+// A slow clock timed the first's countersignature, and the second's two signatures are tied.
+const two_rejected_times: Sql = """
+  insert into mark (
+    revision, event_id, athlete, seconds, timing, wind_mps, wind_limit_mps, offset_seconds,
+    official_mark, verdict)
+  values
+    (1, 2, 'Ada', 10.2, 'hand', 2.1, 2.0, 0.24, 10.44, 'wind_assisted'),
+    (3, 2, 'Bea', 10.201, 'automatic', null, 2.0, null, 10.21, 'wind_missing');
+  insert into signature values
+    (1, 'm2', 'countersigned', '2027-03-01 08:00Z'),
+    (1, 'm1', 'entered', '2027-03-01 08:02Z'),
+    (2, 'm1', 'countersigned', '2027-03-01 08:01Z'),
+    (2, 'm2', 'entered', '2027-03-01 08:01Z')
+  """
+
+test "an old mark's steps have its values, and its entry comes first whatever the clocks said" {
+  with_old_meet(two_rejected_times, () => {
+    rita = referee()
+    names =
+      "step action list event athlete official_mark verdict wind_mps timing seconds offset_seconds"
+    expect steps_of(rita, 1, names) == [
+      "3|entered|-|100 m|Ada|10.44|wind_assisted|2.1|hand|10.200|0.240",
+      "4|countersigned|-|100 m|Ada|10.44|wind_assisted|2.1|hand|10.200|0.240",
+    ]
+    expect steps_of(rita, 2, names) == [
+      "1|corrected|-|100 m|Bea|10.21|wind_missing|-|automatic|10.201|-",
+      "2|countersigned|-|100 m|Bea|10.21|wind_missing|-|automatic|10.201|-",
+    ]
+  })
+}
