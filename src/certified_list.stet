@@ -70,6 +70,8 @@ table Column       | format: csv.ColumnFormat {
   entered_by       | :words
   countersigned_by | :words
   certified_at     | :general
+  was_rejected     | :general
+  step             | :general
 }
 
 fn write_line(edit sheet: csv.Writer, report: Report) {
@@ -103,6 +105,8 @@ spec fn reads_back(text: Str, report: Report, column: Column) -> Bool {
     :entered_by => text == report.entered_by
     :countersigned_by => text == (report.countersigned_by else "")
     :certified_at => text == if report.countersigned_at is some(at) { "{at}" } else { "" }
+    :was_rejected => text == if report.was_rejected { "true" } else { "false" }
+    :step => text.to_int() == report.certifying_step
   }
 }
 
@@ -127,6 +131,8 @@ fn cell(report: Report, column: Column) -> Text {
     :entered_by => report.entered_by
     :countersigned_by => or_blank(report.countersigned_by)
     :certified_at => or_blank(report.countersigned_at)
+    :was_rejected => "{report.was_rejected}"
+    :step => or_blank(report.certifying_step)
   }
 }
 

@@ -8,10 +8,10 @@ import ./scenes {
 with scenarios
 with Keys, keys.KeyChecks = scenes.fake_keys()
 
-// Returns the rows below the header, each with its cells joined by bars, less the time at its end.
+// Returns the rows below the header, each with its cells joined by bars, less the time of signing.
 fn lines_for(clerk: TestClient, query: Str = "") -> List<Text> {
   rows = csv.rows(clerk.get("/certified.csv{query}").body, ',')
-  rows[1..].map(cells => cells[..cells.size - 1].join("|"))
+  rows[1..].map(cells => (cells[..13] + cells[14..]).join("|"))
 }
 
 test "the list has the marks that are both certified and eligible" {
@@ -33,12 +33,12 @@ test "the list has the marks that are both certified and eligible" {
     _ = ann.post("/marks", entry(jump, `"metres":7.80,"wind_mps":0`))  // Nobody countersigns this.
 
     eligible: List<Text> = [
-      "4|100 m|Ada|10.45|eligible|2.0|2.0|hand|10.201|0.240||ann|bo",
-      "1|Long jump|Ada|7.52|eligible|-0.4|2.0||||7.52|ann|bo",
+      "4|100 m|Ada|10.45|eligible|2.0|2.0|hand|10.201|0.240||ann|bo|false|8",
+      "1|Long jump|Ada|7.52|eligible|-0.4|2.0||||7.52|ann|bo|false|2",
     ]
     rejected: List<Text> = [
-      "2|Long jump|Ada|7.60|wind_missing|NWI|2.0||||7.60|ann|bo",
-      "3|Long jump|Ada|7.70|wind_assisted|2.1|2.0||||7.70|ann|bo",
+      "2|Long jump|Ada|7.60|wind_missing|NWI|2.0||||7.60|ann|bo|false|4",
+      "3|Long jump|Ada|7.70|wind_assisted|2.1|2.0||||7.70|ann|bo|false|6",
     ]
     expect lines_for(cleo) == eligible
     expect lines_for(cleo, "?include_rejected=true") == eligible + rejected
@@ -55,7 +55,7 @@ test "a mark leaves the list when it's corrected or withdrawn" {
     expect lines_for(rita).is_empty()
 
     _ = try_countersign(ann, id, 2)
-    expect lines_for(rita) == ["1|Long jump|Ada|7.25|eligible|0.0|2.0||||7.25|rita|ann"]
+    expect lines_for(rita) == ["1|Long jump|Ada|7.25|eligible|0.0|2.0||||7.25|rita|ann|false|4"]
     _ = try_withdraw(rita, id, 2)
     expect lines_for(rita).is_empty()
   })
@@ -66,7 +66,7 @@ test "signatures stay on the list when their signers sign out or are disabled" {
     (ann, bo, rita, jump) = (joined("ann"), joined("bo"), referee(), add_jump("Long jump"))
     ids = List.filled_by(2, _ => ann.post("/marks", entry(jump, legal_jump)).int_at("id"))
     _ = try_countersign(bo, ids[0])
-    certified: List<Text> = ["1|Long jump|Ada|7.52|eligible|1.0|2.0||||7.52|ann|bo"]
+    certified: List<Text> = ["1|Long jump|Ada|7.52|eligible|1.0|2.0||||7.52|ann|bo|false|3"]
 
     for signer in [ann, bo] { expect signer.post("/logout", "").status() == 204 }
     expect lines_for(rita) == certified
@@ -75,7 +75,8 @@ test "signatures stay on the list when their signers sign out or are disabled" {
 
     // A first signature still counts toward a decision that's certified later.
     _ = try_countersign(rita, ids[1])
-    expect lines_for(rita) == certified + ["2|Long jump|Ada|7.52|eligible|1.0|2.0||||7.52|ann|rita"]
+    expect lines_for(rita)
+      == certified + ["2|Long jump|Ada|7.52|eligible|1.0|2.0||||7.52|ann|rita|false|4"]
   })
 }
 

@@ -292,3 +292,26 @@ test "a referee withdraws a mark, and can then mend its offset" {
     expect ann.post("/marks", entry(sprint, hand_time)).json_at("official_mark") == "10.44"
   })
 }
+
+test "a mark shows its own revision's reason, and whether an earlier one was rejected" {
+  with_meet(meet => {
+    (ann, bo, jump) = (meet.ann, meet.bo, meet.jump)
+    rejected = each(`"metres":7.52,"wind_mps":2.4`, `"metres":7.52`)
+    entered = ann.post("/marks", entry(jump, legal_jump))
+    expect entered.json_at("was_rejected") == "false" and not entered.contains("reason")
+    expect try_correct(ann, 1, 1, jump, rejected, "first").json_at("was_rejected") == "false"
+    expect try_correct(ann, 1, 2, jump, legal_jump, "second").json_at("was_rejected") == "true"
+
+    for shown in [
+      try_correct(ann, 1, 3, jump, legal_jump, "third"),
+      try_countersign(bo, 1, 4),
+      bo.get("/marks/1"),
+    ] {
+      expect ["reason", "was_rejected", "verdict"].map(field => shown.json_at(field))
+        == [`"third"`, "true", `"eligible"`]
+    }
+
+    expect ann.post("/marks", entry(jump, legal_jump)).json_at("was_rejected") == "false"
+    expect bo.get("/marks").json_at("items.0") == bo.get("/marks/1").body
+  })
+}

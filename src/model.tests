@@ -39,8 +39,22 @@ type Step =
 
 type Steps = List<Step> where it.size <= 12
 
-data Mark { id: Int, revision: Int, attempt: Attempt, signers: List<Official> }
-data Meet { marks: List<Mark> = [], offsets: Map<Int, Int> = Map(), is_rita_disabled: Bool = false }
+data Mark {
+  id: Int,
+  revision: Int,
+  attempt: Attempt,
+  signers: List<Official>,
+  reason: Text? = none,
+  earlier: List<Attempt> = [],
+  last_step: Int,
+}
+
+data Meet {
+  marks: List<Mark> = [],
+  offsets: Map<Int, Int> = Map(),
+  is_rita_disabled: Bool = false,
+  changes: Int = 0,
+}
 
 fn decimal(units: Int, places: Int) -> Text {
   (sign, scale) = (if units < 0 { "-" } else { "" }, 10.pow(places))
@@ -84,6 +98,7 @@ fn Meet.facts(self, mark: Mark) -> Map<Text, Text> {
   facts["athlete"] = "athlete {attempt.amount}"
   facts["verdict"] = attempt.verdict()
   facts["wind_limit_mps"] = decimal(attempt.event.limit, 1)
+  facts["was_rejected"] = "{mark.earlier.any(each => each.verdict() != "eligible")}"
   facts["entered_by"] = mark.signers[0].name
   if mark.signers.get(1) is some(second) { facts["countersigned_by"] = second.name }
   if attempt.wind is some(wind) { facts["wind_mps"] = decimal(wind, 1) }
@@ -114,7 +129,14 @@ fn Meet.take_step(edit self, step: Step, clients: [TestClient]) {
       body = entry(attempt.event.id, attempt.fields(), "athlete {attempt.amount}")
       reply = clients[Int(by)].post("/marks", body)
       if @is_done(by, reply, if @lacks_offset(attempt) { 409 } else { 201 }) {
-        @marks.push(Mark { id: reply.int_at("id"), revision: 1, attempt, signers: [by] })
+        @changes += 1
+        @marks.push(Mark {
+          id: reply.int_at("id"),
+          revision: 1,
+          attempt,
+          signers: [by],
+          last_step: @changes,
+        })
       }
     }
     :countersign(by, position, is_stale) => {
@@ -130,7 +152,11 @@ fn Meet.take_step(edit self, step: Step, clients: [TestClient]) {
         200
       }
 
-      if @is_done(by, reply, status) { @marks[at].signers.push(by) }
+      if @is_done(by, reply, status) {
+        @changes += 1
+        @marks[at].signers.push(by)
+        @marks[at].last_step = @changes
+      }
     }
     :correct(by, position, is_stale, attempt) => {
       at = wrapped(@marks, position) else return
@@ -147,7 +173,16 @@ fn Meet.take_step(edit self, step: Step, clients: [TestClient]) {
       fields = "\"revision\":{revision},\"reason\":\"reason {position}\",{attempt.fields()}"
       body = entry(attempt.event.id, fields, "athlete {attempt.amount}")
       if @is_done(by, clients[Int(by)].put("/marks/{mark.id}", body), status) {
-        @marks[at] = Mark { id: mark.id, revision: revision + 1, attempt, signers: [by] }
+        @changes += 1
+        @marks[at] = Mark {
+          id: mark.id,
+          revision: revision + 1,
+          attempt,
+          signers: [by],
+          reason: "reason {position}",
+          earlier: mark.earlier + [mark.attempt],
+          last_step: @changes,
+        }
       }
     }
     :withdraw(by, position, is_stale) => {
@@ -156,7 +191,10 @@ fn Meet.take_step(edit self, step: Step, clients: [TestClient]) {
       revision = mark.revision - if is_stale { 1 } else { 0 }
       reply = try_withdraw(clients[Int(by)], mark.id, revision, "reason {position}")
       status = if by is :ann | :bo { 403 } else if is_stale { 409 } else { 204 }
-      if @is_done(by, reply, status) { @marks.remove(at) }
+      if @is_done(by, reply, status) {
+        @changes += 1
+        @marks.remove(at)
+      }
     }
     :set_offset(is_for_200_m, thousandths) => {
       (distance, offset) = (if is_for_200_m { 200 } else { 100 }, Int(thousandths))
@@ -189,6 +227,7 @@ fn Meet.expect_shown(self, official: TestClient) {
     var expected = @facts(mark), actual = Map<Text, Text>()
     expected["event_id"] = "{mark.attempt.event.id}"
     expected["revision"] = "{mark.revision}"
+    if mark.reason is some(reason) { expected["reason"] = reason }
     expected["status"] = if mark.signers.size == 2 { "certified" } else { "pending" }
     for member in shown.at("items").item(at).entries() {
       (name, value) = (member.name, member.value)
@@ -208,6 +247,7 @@ fn Meet.expect_listed(self, clerk: TestClient, include_rejected: Bool) {
   expect rows.size == listed.size + 1
   for at, mark in listed {
     var expected = @facts(mark), actual = Map<Text, Text>()
+    expected["step"] = "{mark.last_step}"
     if mark.attempt.wind is none { expected["wind_mps"] = "NWI" }
     for column, name in rows[0] {
       cell = rows[at + 1][column]

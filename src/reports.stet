@@ -1,4 +1,5 @@
-// A decision as it's shown, with the names of its event and its signers.
+// A decision as it's shown, with the names of its event and its signers, and what its history
+// says of it.
 import format
 import json { Json }
 import sql { Row }
@@ -18,6 +19,9 @@ pub data Report is Row {
   countersigner_id: Text?,
   countersigned_by: Text?,
   countersigned_at: Moment?,
+  reason: Text?,
+  was_rejected: Bool,
+  certifying_step: Int?,
 }
 
 pub type Status = pending | certified
@@ -29,6 +33,7 @@ pub fn Report.status(self) -> Status {
   if @countersigner_id is none or @countersigner_id == @enterer_id { :pending } else { :certified }
 }
 
+// Only the signatures say whether a mark is certified. Its steps also have those that it has lost.
 pub fn all() -> sql.Rows<Report> {
   """
     select mark.id, mark.revision, event.name as event, mark.event_id, mark.athlete, mark.seconds,
@@ -36,7 +41,12 @@ pub fn all() -> sql.Rows<Report> {
       mark.official_mark, mark.verdict,
       entry.official_id as enterer_id, enterer.name as entered_by, entry.signed_at as entered_at,
       counter.official_id as countersigner_id, countersigner.name as countersigned_by,
-      counter.signed_at as countersigned_at
+      counter.signed_at as countersigned_at,
+      correction.reason, certifying.step as certifying_step,
+      exists (
+        select 1 from {access.steps()} earlier
+        where earlier.mark_id = mark.id and earlier.revision < mark.revision
+          and earlier.verdict in ('wind_assisted', 'wind_missing')) as was_rejected
     from {access.marks()}
     join {access.events()} on event.id = mark.event_id
     join {access.signatures()} entry on entry.mark_id = mark.id and entry.capacity = 'entered'
@@ -44,6 +54,10 @@ pub fn all() -> sql.Rows<Report> {
     left join {access.signatures()} counter
       on counter.mark_id = mark.id and counter.capacity = 'countersigned'
     left join {members_sql.member_names()} countersigner on countersigner.id = counter.official_id
+    left join {access.steps()} correction on correction.mark_id = mark.id
+      and correction.revision = mark.revision and correction.action = 'corrected'
+    left join {access.steps()} certifying on certifying.mark_id = mark.id
+      and certifying.revision = mark.revision and certifying.action = 'countersigned'
     """
 }
 
@@ -61,6 +75,8 @@ pub data View {
   entered_at: Moment,
   countersigned_by: Text?,
   countersigned_at: Moment?,
+  reason: Text?,
+  was_rejected: Bool,
 }
 
 pub View is Json
@@ -72,6 +88,7 @@ pub fn Report.view(self) -> View {
   // A countersigner is shown the mark that its revision's number stands for.
   claim result.id == @id and result.revision == @revision and result.entry.value == @mark.entry
   claim result.official_mark == @mark.official_mark and result.verdict == @mark.verdict
+  claim result.reason == @reason and result.was_rejected == @was_rejected
 
   View {
     id: @id,
@@ -87,5 +104,7 @@ pub fn Report.view(self) -> View {
     entered_at: @entered_at,
     countersigned_by: @countersigned_by,
     countersigned_at: @countersigned_at,
+    reason: @reason,
+    was_rejected: @was_rejected,
   }
 }

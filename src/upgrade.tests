@@ -6,7 +6,7 @@ import server/scenarios { start }
 import server/test_db
 import ./database
 import ./main
-import ./scenes { entry, joined, legal_jump, referee, steps_of, try_correct, try_countersign }
+import ./scenes { joined, legal_jump, referee, steps_of, try_correct, try_countersign }
 
 with scenarios
 with Keys, keys.KeyChecks = scenes.fake_keys()
@@ -87,5 +87,9 @@ test "an old mark's steps have its values, and its entry comes first whatever th
       "1|corrected|-|100 m|Bea|10.21|wind_missing|-|automatic|10.201|-",
       "2|countersigned|-|100 m|Bea|10.21|wind_missing|-|automatic|10.201|-",
     ]
+
+    // Its first two revisions are unknown, but the third is in its history.
+    expect rita.get("/marks/2").json_at("was_rejected") == "false"
+    expect try_correct(rita, 2, 3, 1, legal_jump).json_at("was_rejected") == "true"
   })
 }

@@ -79,7 +79,7 @@ def random_entry(rng, event):
     }
 
 
-def expected_row(event, entry, countersigned):
+def expected_row(event, entry, countersigned, step):
     wind, limit = entry["wind_mps"], event["wind_limit_mps"]
     offset = OFFSETS[event["distance_m"]] if entry.get("timing") == "hand" else None
     exact = entry.get("metres") or entry["seconds"] + (offset or 0)
@@ -98,6 +98,8 @@ def expected_row(event, entry, countersigned):
         "entered_by": "ann",
         "countersigned_by": "rita",
         "certified_at": countersigned["countersigned_at"],
+        "was_rejected": "false",
+        "step": step,
     }
     return {name: "" if value is None else str(value) for name, value in row.items()}
 
@@ -124,7 +126,8 @@ try:
         mark_id = post(ann, "/marks", **entry)["id"]
         if is_countersigned:
             countersigned = post(rita, f"/marks/{mark_id}/countersign", revision=1)
-            return (event["id"], mark_id), expected_row(event, entry, countersigned)
+            step = json.loads(send(cleo, "GET", f"/marks/{mark_id}/history"))["items"][1]["step"]
+            return (event["id"], mark_id), expected_row(event, entry, countersigned, step)
 
     with ThreadPoolExecutor(8) as tablets:
         certified = [row for _, row in sorted(filter(None, tablets.map(record, marks)))]
