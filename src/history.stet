@@ -1,18 +1,22 @@
 // The routes by which anyone who is signed in reads the steps.
+import csv
 import error
 import json { Json }
 import sql { Row }
 import server/db { Page, Tx }
-import server/http { SignedIn }
+import server/http { Response, SignedIn }
 import server/members_sql
 import server/owned
+import server/sheets
 import server/verbs { Verbs }
 import ./access
 import ./athletics { Hundredths, Metres, Offset, Seconds, Timing, Verdict, WindLimit, WindReading }
+import ./mark_cells { Heading, Value, or_blank }
 import ./steps { Action, Field, ListChange, Recorded }
 
 pub fn add_routes(edit router: http.Router<Text>) {
   router.query("GET /marks/:id/history", show_history)
+  router.read("GET /history.csv", download)
 }
 
 // A step, with the name of whoever took it.
@@ -24,6 +28,8 @@ fn all_steps() -> sql.Rows<Signed> {
     from {access.steps()} join {members_sql.member_names()} official on official.id = step.official_id
     """
 }
+
+// ## A mark's history
 
 data View is Json {
   step: Int,
@@ -80,4 +86,64 @@ fn show_history(_: SignedIn<Text>, edit tx: Tx, id: Int, paging: owned.Wanted<20
 
   page = tx.page<Signed>(all_steps().where("mark_id = {id}"), "step", paging.page())
   Page { items: page.items.map(step => step.view()), next: page.next }
+}
+
+// ## The meet's history
+
+type StepNumber = Int where it >= 0, "must be a whole number, 0 or more"
+
+data Wanted is http.Query { after: StepNumber = 0 }
+
+fn download(_: SignedIn<Text>, wanted: Wanted) -> Response {
+  var sheet = mark_cells.new_sheet(before: Column.all.map(column => Heading {
+    name: column.name,
+    format: column.format,
+  }))
+
+  db.each_batch(
+    "select * from {all_steps()} signed where step > {wanted.after} order by step",
+    (batch: List<Signed>) => {
+      for step in batch { write_line(edit sheet, step) }
+    },
+  )
+
+  sheets.download("history.csv", sheet)
+}
+
+// The columns that come before the mark's values.
+table Column | format: csv.ColumnFormat {
+  step       | :general
+  mark_id    | :general
+  action     | :general
+  by         | :words
+  at         | :general
+  reason     | :words
+  revision   | :general
+  changed    | :general
+  list       | :general
+}
+
+fn write_line(edit sheet: csv.Writer, step: Signed) {
+  (event, mark) = (step.recorded.event, step.recorded.change.mark)
+  values = Value.all.map(value => mark_cells.cell(event, mark, value))
+  sheet.write_row(Column.all.map(column => cell(step, column)) + values)
+}
+
+fn cell(step: Signed, column: Column) -> Text {
+  change = step.recorded.change
+  match column {
+    :step => "{step.recorded.step}"
+    :mark_id => "{step.recorded.mark_id}"
+    :action => change.action.name
+    :by => step.by
+    :at => "{change.at}"
+    :reason => or_blank(change.reason)
+    :revision => "{change.revision}"
+    :changed => if change.changed is some(fields) {
+      fields.map(field => field.name).join(" ")
+    } else {
+      ""
+    }
+    :list => or_blank(change.list.map(list => list.name))
+  }
 }

@@ -1,8 +1,8 @@
 import keys
-import server/scenarios { Reply, anonymous }
+import server/scenarios { Reply, TestClient, anonymous, start }
 import ./scenes {
-  add_sprint, entry, joined, legal_jump, steps_of, try_correct, try_countersign, try_offset,
-  try_withdraw, with_meet,
+  add_sprint, entry, joined, legal_jump, steps_of, try_correct, try_countersign, try_disable,
+  try_offset, try_withdraw, with_meet,
 }
 
 with scenarios
@@ -29,7 +29,9 @@ test "steps are numbered across the meet, and a mark's come in pages, oldest fir
     rest = cleo.get("/marks/1/history?after={cleo.get("/marks/1/history?limit=3").text_at("next")}")
     expect rest.int_at("items.size") == 1 and rest.int_at("items.0.step") == 5
     expect cleo.get("/marks/99/history").status() == 404
-    expect anonymous().get("/marks/1/history").status() == 401
+    for path in ["/marks/1/history", "/history.csv"] {
+      expect anonymous().get(path).status() == 401
+    }
   })
 }
 
@@ -102,5 +104,116 @@ test "a refused request adds no step" {
 
     expect try_countersign(meet.bo, 1).status() == 200
     expect steps_of(ann, 1, "step action") == ["1|entered", "2|countersigned"]
+  })
+}
+
+// ## The meet's history
+
+// Returns each row of a download, with the named columns joined by bars.
+fn rows_of(reader: TestClient, path: Str, names: Str) -> List<Text> {
+  rows = csv.rows(reader.get(path).body, ',')
+  columns = names.words().map(name => rows[0].find(name) else panic("no column has that name"))
+  rows[1..].map(cells => columns.map(at => cells[at]).join("|"))
+}
+
+test "a mark that's corrected, certified, corrected again and withdrawn leaves its whole story" {
+  with_meet(meet => {
+    (ann, bo, rita, cleo, jump) = (meet.ann, meet.bo, meet.rita, joined("cleo", "clerk"), meet.jump)
+    entered = ann.post("/marks", entry(jump, `"metres":7.50,"wind_mps":2.4`))
+    expect entered.json_at("was_rejected") == "false"
+    _ = try_correct(ann, 1, 1, jump, `"metres":7.50,"wind_mps":1.9`, "Misread the gauge")
+    expect ["reason", "verdict", "was_rejected"].map(field => bo.get("/marks/1").json_at(field))
+      == [`"Misread the gauge"`, `"eligible"`, "true"]
+
+    _ = try_countersign(bo, 1, 2)
+    expect steps_of(cleo, 1, "step action by revision reason changed list wind_mps verdict") == [
+      "1|entered|ann|1|-|-|-|2.4|wind_assisted",
+      `2|corrected|ann|2|Misread the gauge|["wind_mps"]|-|1.9|eligible`,
+      "3|countersigned|bo|2|-|-|added|1.9|eligible",
+    ]
+    expect cleo.get("/certified.csv").body.ends_with(",true,3\r\n")
+
+    shorter = `"metres":7.45,"wind_mps":1.9`
+    expect try_correct(rita, 1, 2, jump, shorter, "Remeasured", "Ada King").json_at("was_rejected")
+      == "true"
+    _ = try_countersign(ann, 1, 3)
+    expect try_withdraw(rita, 1, 3, "Foul, seen on video").status() == 204
+    expect rows_of(
+      cleo,
+      "/history.csv?after=3",
+      "step action by reason revision changed list metres",
+    )
+      == [
+        "4|corrected|rita|Remeasured|3|athlete metres|removed|7.45",
+        "5|countersigned|ann||3||added|7.45",
+        "6|withdrawn|rita|Foul, seen on video|3||removed|7.45",
+      ]
+    expect cleo.get("/history.csv?after=6").body
+      == "\u{feff}step,mark_id,action,by,at,reason,revision,changed,list,event,athlete,official_mark,"
+        + "verdict,wind_mps,wind_limit_mps,timing,seconds,offset_seconds,metres\r\n"
+
+    expect ann.get("/marks/1").status() == 404
+    for include_rejected in [false, true] {
+      expect rows_of(cleo, "/certified.csv?include_rejected={include_rejected}", "id").is_empty()
+    }
+
+    expect steps_of(cleo, 1, "step at") == rows_of(cleo, "/history.csv", "step at")
+    expect steps_of(cleo, 1, "step").size == 6
+  })
+}
+
+test "a rejected mark's steps don't touch the list" {
+  with_meet(meet => {
+    _ = meet.ann.post("/marks", entry(meet.jump, `"metres":7.50`))
+    _ = try_countersign(meet.bo, 1)
+    expect meet.bo.get("/certified.csv?include_rejected=true").body.ends_with(",false,2\r\n")
+
+    calm = try_correct(meet.rita, 1, 1, meet.jump, `"metres":7.50,"wind_mps":0.0`)
+    expect calm.text_at("status") == "pending" and calm.json_at("was_rejected") == "true"
+    _ = try_countersign(meet.bo, 1, 2)
+    expect rows_of(meet.bo, "/history.csv", "step changed list wind_mps")
+      == ["1|||NWI", "2|||NWI", "3|wind_mps||0.0", "4||added|0.0"]
+  })
+}
+
+test "a retry adds no step, a reason can't run as a formula, and the history outlasts a restart" {
+  with_meet(meet => {
+    (ann, bo, rita) = (
+      meet.ann.with_header("idempotency-key", "a"),
+      meet.bo.with_header("idempotency-key", "b"),
+      meet.rita.with_header("idempotency-key", "c"),
+    )
+    for _ in 0..2 {
+      expect ann.post("/marks", entry(meet.jump, legal_jump)).status() == 201
+    }
+
+    for _ in 0..2 {
+      expect try_correct(bo, 1, 1, meet.jump, legal_jump, "=1+1").status() == 200
+    }
+
+    for _ in 0..2 {
+      expect try_withdraw(rita, 1, 2, "Zoë \"Z\",\nsaw it").status() == 204
+    }
+
+    expect steps_of(ann, 1, "changed") == ["-", "[]", "-"]
+    expect rows_of(ann, "/history.csv", "step reason") == ["1|", "2|'=1+1", "3|Zoë \"Z\",\nsaw it"]
+
+    before = ann.get("/history.csv").body
+    expect try_disable(meet.rita, "bo").status() == 204
+    start([])
+    expect ann.get("/history.csv").body == before
+  })
+}
+
+test "`after` has to be a whole number, 0 or more" {
+  with_meet(meet => {
+    for after in ["-1", "1.5", "one", ""] {
+      reply = meet.ann.get("/history.csv?after={after}")
+      expect reply.status() == 400 and reply.text_at("field") == "after"
+    }
+
+    _ = meet.ann.post("/marks", entry(meet.jump, legal_jump))
+    expect rows_of(meet.ann, "/history.csv?after=0", "step") == ["1"]
+    expect rows_of(meet.ann, "/history.csv?after={Int.max_value()}", "step").is_empty()
   })
 }

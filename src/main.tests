@@ -10,7 +10,7 @@ import ./scenes {
 with scenarios
 with Keys, keys.KeyChecks = scenes.fake_keys()
 
-const clerk_reads: Str = "/certified.csv /marks/:id/history"
+const clerk_reads: Str = "/certified.csv /history.csv /marks/:id/history"
 
 fn set_up_team(name: Str) -> Customer {
   (rita, official, clerk) = (referee(), joined(name), joined("{name} clerk", "clerk"))
