@@ -1,8 +1,9 @@
 import keys
+import tasks
 import server/scenarios { Reply, TestClient, anonymous, start }
 import ./scenes {
   add_sprint, entry, joined, legal_jump, steps_of, try_correct, try_countersign, try_disable,
-  try_offset, try_withdraw, with_meet,
+  try_offset, try_withdraw, until_answered, with_meet,
 }
 
 with scenarios
@@ -215,5 +216,53 @@ test "`after` has to be a whole number, 0 or more" {
     _ = meet.ann.post("/marks", entry(meet.jump, legal_jump))
     expect rows_of(meet.ann, "/history.csv?after=0", "step") == ["1"]
     expect rows_of(meet.ann, "/history.csv?after={Int.max_value()}", "step").is_empty()
+  })
+}
+
+// ## Officials who act at once
+
+test "a withdrawal that races a countersignature takes off the list just what was put on it" {
+  with_meet(meet => {
+    _ = meet.ann.post("/marks", entry(meet.jump, legal_jump))
+    statuses = simulate(only: [], () => tasks.map_index(2, i => {
+      until_answered(() => if i == 0 {
+        try_countersign(meet.bo, 1)
+      } else {
+        try_withdraw(meet.rita, 1)
+      }).status()
+    }))
+
+    // Bo is told 409 if his signature was saved, and the mark was gone before it could be shown.
+    steps = steps_of(meet.ann, 1, "step action list")[1..].join(", ")
+    expect (statuses[0], statuses[1], steps) is (404, 204, "2|withdrawn|-")
+      | (200 | 409, 204, "2|countersigned|added, 3|withdrawn|removed")
+  })
+}
+
+test "a clerk who downloads while two marks are certified misses neither" {
+  with_meet(meet => {
+    for _ in 0..2 { _ = meet.ann.post("/marks", entry(meet.jump, legal_jump)) }
+    replies = simulate(only: [], () => tasks.map_index(3, i => until_answered(() => match i {
+      0 => try_countersign(meet.bo, 1)
+      1 => try_countersign(meet.rita, 2)
+      else => meet.ann.get("/certified.csv")
+    })))
+
+    listed = csv.rows(replies[2].body, ',')[1..]
+    highest = listed.filter_map(cells => cells[cells.size - 1].to_int()).max() else 0
+    added = rows_of(meet.ann, "/history.csv?after={highest}", "mark_id list")
+      .filter_map(row => row.strip_suffix("|added").map(id => Text(id)))
+    expect (listed.map(cells => cells[0]) + added).sorted() == ["1", "2"]
+    expect rows_of(meet.ann, "/history.csv", "step") == ["1", "2", "3", "4"]
+  })
+}
+
+test "a download of the history is whole or is refused, whatever fails" {
+  set_time_limit(5m)
+  with_meet(meet => {
+    _ = meet.ann.post("/marks", entry(meet.jump, legal_jump))
+    whole = meet.ann.get("/history.csv").body
+    reply = simulate(() => meet.ann.get("/history.csv"))
+    if reply.end is :status(200) { expect reply.body == whole }
   })
 }

@@ -4,7 +4,7 @@ import server/access_test { Customer }
 import server/scenarios
 import ./scenes {
   add_jump, add_sprint, entry, hand_time, legal_jump, joined, referee, try_correct, try_countersign,
-  try_offset, with_server,
+  steps_of, try_offset, try_withdraw, with_server,
 }
 
 with scenarios
@@ -54,5 +54,14 @@ test "a correction is saved whole or not at all, whatever fails" {
     is_corrected = stored is ("8.52", "pending", "rita")
     expect is_corrected or stored is ("7.52", "certified", "ann")
     if reply.end is :status(200) { expect is_corrected }
+
+    // It has a step exactly if it was saved, and a try that failed leaves no gap.
+    _ = try_withdraw(rita, id, shown.int_at("revision"))
+    expect steps_of(ann, id, "step action list")[2..]
+      == if is_corrected {
+        ["3|corrected|removed", "4|withdrawn|-"]
+      } else {
+        ["3|withdrawn|removed"]
+      }
   })
 }

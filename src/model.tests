@@ -1,5 +1,6 @@
 // Runs generated meets through the server and through a plain model, and compares all that each
-// shows. The model is written from SPEC.md and NOTES.md, and shares no code with the server.
+// shows. The model is written from SPEC.md, NOTES.md and README.md, and shares no code with the
+// server.
 import csv
 import json
 import keys
@@ -46,14 +47,17 @@ data Mark {
   signers: List<Official>,
   reason: Text? = none,
   earlier: List<Attempt> = [],
-  last_step: Int,
+  certifying_step: Int = 0,
 }
+
+// What's said of a mark or a step, by name. A value that it lacks is left out.
+type Facts = Map<Text, Text>
 
 data Meet {
   marks: List<Mark> = [],
   offsets: Map<Int, Int> = Map(),
   is_rita_disabled: Bool = false,
-  changes: Int = 0,
+  history: List<Facts> = [],
 }
 
 fn decimal(units: Int, places: Int) -> Text {
@@ -89,18 +93,22 @@ fn Meet.lacks_offset(self, attempt: Attempt) -> Bool {
   attempt.hand_distance() is some(distance) and not @offsets.has(distance)
 }
 
-// Returns what both the list and a reply have to say of a mark. A value that it lacks is left out.
-fn Meet.facts(self, mark: Mark) -> Map<Text, Text> {
-  attempt = mark.attempt
-  var facts = Map<Text, Text>()
+// Returns what both the list and a reply have to say of a mark.
+fn Meet.facts(self, mark: Mark) -> Facts {
+  var facts = @values(mark.attempt)
   facts["id"] = "{mark.id}"
+  facts["was_rejected"] = "{mark.earlier.any(each => each.verdict() != "eligible")}"
+  facts["entered_by"] = mark.signers[0].name
+  if mark.signers.get(1) is some(second) { facts["countersigned_by"] = second.name }
+  facts
+}
+
+fn Meet.values(self, attempt: Attempt) -> Facts {
+  var facts = Facts()
   facts["event"] = attempt.event.name
   facts["athlete"] = "athlete {attempt.amount}"
   facts["verdict"] = attempt.verdict()
   facts["wind_limit_mps"] = decimal(attempt.event.limit, 1)
-  facts["was_rejected"] = "{mark.earlier.any(each => each.verdict() != "eligible")}"
-  facts["entered_by"] = mark.signers[0].name
-  if mark.signers.get(1) is some(second) { facts["countersigned_by"] = second.name }
   if attempt.wind is some(wind) { facts["wind_mps"] = decimal(wind, 1) }
   if attempt.event == :long_jump {
     facts["metres"] = decimal(attempt.amount, 2)
@@ -122,6 +130,44 @@ fn Meet.facts(self, mark: Mark) -> Map<Text, Text> {
   facts
 }
 
+fn Mark.is_listed(self) -> Bool { @signers.size == 2 and @attempt.verdict() == "eligible" }
+
+// Adds a step to the history. A mark has no `before` when it's entered, and no `after` when it's
+// withdrawn.
+fn Meet.note(
+  edit self,
+  action: Str,
+  by: Official,
+  before: Mark?,
+  after: Mark?,
+  reason: Text? = none,
+) {
+  mark = after else before else panic("a step is about a mark")
+  var facts = @values(mark.attempt)
+  facts["step"] = "{@history.size + 1}"
+  facts["mark_id"] = "{mark.id}"
+  facts["action"] = action
+  facts["by"] = by.name
+  facts["revision"] = "{mark.revision}"
+  if reason is some(given) { facts["reason"] = given }
+
+  (was_listed, is_listed) = (before?.is_listed() == true, after?.is_listed() == true)
+  if was_listed != is_listed {
+    facts["list"] = if is_listed { "added" } else { "removed" }
+  }
+
+  if before is some(earlier) {
+    was = @values(earlier.attempt)
+    changed = "event athlete seconds timing metres wind_mps".words()
+      .filter(name => was.get(name) != facts.get(name))
+    if not changed.is_empty() {
+      facts["changed"] = changed.join(" ").replace("event", "event_id")
+    }
+  }
+
+  @history.push(facts)
+}
+
 // Sends the step to the server, expects the status that the model gives, and updates the model.
 fn Meet.take_step(edit self, step: Step, clients: [TestClient]) {
   match step {
@@ -129,14 +175,9 @@ fn Meet.take_step(edit self, step: Step, clients: [TestClient]) {
       body = entry(attempt.event.id, attempt.fields(), "athlete {attempt.amount}")
       reply = clients[Int(by)].post("/marks", body)
       if @is_done(by, reply, if @lacks_offset(attempt) { 409 } else { 201 }) {
-        @changes += 1
-        @marks.push(Mark {
-          id: reply.int_at("id"),
-          revision: 1,
-          attempt,
-          signers: [by],
-          last_step: @changes,
-        })
+        mark = Mark { id: reply.int_at("id"), revision: 1, attempt, signers: [by] }
+        @note("entered", by, none, mark)
+        @marks.push(mark)
       }
     }
     :countersign(by, position, is_stale) => {
@@ -153,9 +194,9 @@ fn Meet.take_step(edit self, step: Step, clients: [TestClient]) {
       }
 
       if @is_done(by, reply, status) {
-        @changes += 1
         @marks[at].signers.push(by)
-        @marks[at].last_step = @changes
+        @note("countersigned", by, mark, @marks[at])
+        @marks[at].certifying_step = @history.size
       }
     }
     :correct(by, position, is_stale, attempt) => {
@@ -173,7 +214,6 @@ fn Meet.take_step(edit self, step: Step, clients: [TestClient]) {
       fields = "\"revision\":{revision},\"reason\":\"reason {position}\",{attempt.fields()}"
       body = entry(attempt.event.id, fields, "athlete {attempt.amount}")
       if @is_done(by, clients[Int(by)].put("/marks/{mark.id}", body), status) {
-        @changes += 1
         @marks[at] = Mark {
           id: mark.id,
           revision: revision + 1,
@@ -181,8 +221,9 @@ fn Meet.take_step(edit self, step: Step, clients: [TestClient]) {
           signers: [by],
           reason: "reason {position}",
           earlier: mark.earlier + [mark.attempt],
-          last_step: @changes,
         }
+
+        @note("corrected", by, mark, @marks[at], "reason {position}")
       }
     }
     :withdraw(by, position, is_stale) => {
@@ -192,7 +233,7 @@ fn Meet.take_step(edit self, step: Step, clients: [TestClient]) {
       reply = try_withdraw(clients[Int(by)], mark.id, revision, "reason {position}")
       status = if by is :ann | :bo { 403 } else if is_stale { 409 } else { 204 }
       if @is_done(by, reply, status) {
-        @changes += 1
+        @note("withdrawn", by, mark, none, "reason {position}")
         @marks.remove(at)
       }
     }
@@ -247,7 +288,7 @@ fn Meet.expect_listed(self, clerk: TestClient, include_rejected: Bool) {
   expect rows.size == listed.size + 1
   for at, mark in listed {
     var expected = @facts(mark), actual = Map<Text, Text>()
-    expected["step"] = "{mark.last_step}"
+    expected["step"] = "{mark.certifying_step}"
     if mark.attempt.wind is none { expected["wind_mps"] = "NWI" }
     for column, name in rows[0] {
       cell = rows[at + 1][column]
@@ -256,6 +297,44 @@ fn Meet.expect_listed(self, clerk: TestClient, include_rejected: Bool) {
 
     expect actual == expected
   }
+}
+
+// Returns a download's rows, less their blank cells.
+fn download(clerk: TestClient, path: Str) -> List<Facts> {
+  rows = csv.rows(clerk.get(path).body, ',')
+  rows[1..].map(cells => {
+    var facts = Facts()
+    for column, name in rows[0] {
+      if not cells[column].is_empty() { facts[name] = cells[column] }
+    }
+
+    facts
+  })
+}
+
+fn Meet.expect_history(self, clerk: TestClient) {
+  var rows = download(clerk, "/history.csv"), expected = copy @history
+  for edit row in rows { _ = row.swap_remove("at") }
+  for edit facts in expected { _ = facts.get_or_insert("wind_mps", "NWI") }
+  expect rows == expected
+}
+
+// Returns the cells that a row of the list and a step have in common.
+fn values_in(row: Facts) -> List<Text?> {
+  "event athlete official_mark verdict wind_mps wind_limit_mps timing seconds offset_seconds metres".words()
+    .map(name => row.get(name))
+}
+
+// Brings a list that was downloaded earlier up to date, as README.md tells the clerk to.
+fn caught_up(clerk: TestClient, list: [Facts]) -> Map<Text, List<Text?>> {
+  var marks = Map.of(list, row => (row["id"], values_in(row)))
+  highest = list.filter_map(row => row["step"].to_int()).max() else 0
+  for step in download(clerk, "/history.csv?after={highest}") {
+    if step.get("list") == "added" { marks[step["mark_id"]] = values_in(step) }
+    if step.get("list") == "removed" { _ = marks.swap_remove(step["mark_id"]) }
+  }
+
+  marks
 }
 
 // Generated steps seldom get as far as a second signature, so each meet opens with a certified mark
@@ -288,11 +367,17 @@ test "the server agrees with a plain model" (
     }
 
     for by in [Official.bo, Official.rita] { meet.take_step(:enter(by, pending), clients) }
+    var lists = List<List<Facts>>()
     for step in steps {
+      lists.push(download(clerk, "/certified.csv"))
       meet.take_step(step, clients)
       meet.expect_listed(clerk, include_rejected: false)
     }
 
+    today = Map.of(download(clerk, "/certified.csv"), row => (row["id"], values_in(row)))
+    for list in lists { expect caught_up(clerk, list) == today }
+
+    meet.expect_history(clerk)
     meet.expect_shown(clients[0])
     for include_rejected in [false, true] { meet.expect_listed(clerk, include_rejected) }
   })
