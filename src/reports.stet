@@ -34,6 +34,7 @@ pub fn Report.status(self) -> Status {
 }
 
 // Only the signatures say whether a mark is certified. Its steps also have those that it has lost.
+// They're read in subqueries, since more joins made a page of marks several times slower.
 pub fn all() -> sql.Rows<Report> {
   """
     select mark.id, mark.revision, event.name as event, mark.event_id, mark.athlete, mark.seconds,
@@ -42,7 +43,12 @@ pub fn all() -> sql.Rows<Report> {
       entry.official_id as enterer_id, enterer.name as entered_by, entry.signed_at as entered_at,
       counter.official_id as countersigner_id, countersigner.name as countersigned_by,
       counter.signed_at as countersigned_at,
-      correction.reason, certifying.step as certifying_step,
+      (select step.reason from {access.steps()}
+        where step.mark_id = mark.id and step.revision = mark.revision
+          and step.action = 'corrected') as reason,
+      (select step.step from {access.steps()}
+        where step.mark_id = mark.id and step.revision = mark.revision
+          and step.action = 'countersigned') as certifying_step,
       exists (
         select 1 from {access.steps()} earlier
         where earlier.mark_id = mark.id and earlier.revision < mark.revision
@@ -54,10 +60,6 @@ pub fn all() -> sql.Rows<Report> {
     left join {access.signatures()} counter
       on counter.mark_id = mark.id and counter.capacity = 'countersigned'
     left join {members_sql.member_names()} countersigner on countersigner.id = counter.official_id
-    left join {access.steps()} correction on correction.mark_id = mark.id
-      and correction.revision = mark.revision and correction.action = 'corrected'
-    left join {access.steps()} certifying on certifying.mark_id = mark.id
-      and certifying.revision = mark.revision and certifying.action = 'countersigned'
     """
 }
 
