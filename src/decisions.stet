@@ -125,6 +125,10 @@ pub fn Decision.correct(edit self, signer: Signer, seen: Int, mark: Mark, reason
       and before.revision == seen
       and (signer.is_referee or (old @signatures).size < 2))
   claim if succeeds { is_newly_entered(self, signer, mark) and not @is_certified() }
+  claim if succeeds and old @current is some(before) {
+    result.reason == reason
+      and result.changed == steps.changed_fields(before.mark.entry, mark.entry)
+  }
 
   replaced = @check_revision(seen)
   if @is_certified() and not signer.is_referee {
@@ -144,7 +148,9 @@ pub fn Decision.correct(edit self, signer: Signer, seen: Int, mark: Mark, reason
 
 pub fn Decision.withdraw(edit self, signer: Signer, seen: Int, reason: Reason) -> Step {
   claim succeeds == (signer.is_referee and old @current is some(before) and before.revision == seen)
-  claim if succeeds { @current is none and @signatures.is_empty() }
+  claim if succeeds {
+    @current is none and @signatures.is_empty() and result.reason == reason
+  }
 
   if not signer.is_referee { fail error.forbidden("only a referee can withdraw a mark") }
   withdrawn = @check_revision(seen)
@@ -161,6 +167,29 @@ fn Decision.check_revision(self, seen: Int) -> Revision {
   }
 
   current
+}
+
+// The clerk's rule, which goes by the signatures and the reading, and not by a verdict.
+spec fn is_on_list(decision: Decision) -> Bool {
+  decision.signatures.size >= 2
+    and decision.current is some(current)
+    and current.mark.entry.wind_mps is some(wind)
+    and wind <= current.mark.wind_limit_mps
+}
+
+// Says that `step` names what happened to a decision, and has the values that it happened to.
+spec fn is_told_by(step: Step, before: Decision, after: Decision) -> Bool {
+  told = Revision { mark: step.mark, revision: step.revision }
+  match step.action {
+    :entered => before.current is none and after.current == told and told.revision == 1
+    :countersigned => before.current == told
+      and after.current == told
+      and after.signatures.size == before.signatures.size + 1
+    :corrected => before.current is some(replaced)
+      and after.current == told
+      and told.revision == replaced.revision + 1
+    :withdrawn => before.current == told and after.current is none
+  }
 }
 
 // These claims are proved of every change that the program passes to `update`.
@@ -209,6 +238,29 @@ fn keep_rules(
     decision.current is not none
   }
 
+  // No signature carries over to another revision, not even the caller's own.
+  claim if succeeds and decision.current != (old decision).current { not decision.is_certified() }
+
+  // The step says who did what, and why if that was to correct or withdraw the mark.
+  claim if succeeds {
+    is_told_by(result, old decision, decision)
+      and result.official_id == signer.id
+      and result.at == signer.now
+      and (result.reason is not none) == (result.action is :corrected | :withdrawn)
+      and (result.changed is not none) == (result.action == :corrected)
+  }
+
+  // A step says `added` or `removed` exactly when the mark has come onto the list or left it.
+  claim if succeeds {
+    (result.list == :added) == (not is_on_list(old decision) and is_on_list(decision))
+      and (result.list == :removed) == (is_on_list(old decision) and not is_on_list(decision))
+  }
+
+  // A clerk who goes by those is never left with old values.
+  claim if succeeds and is_on_list(old decision) and result.list != :removed {
+    decision == old decision
+  }
+
   change(edit decision, signer)
 }
 
@@ -232,6 +284,12 @@ pub fn update(
   claim before keep_rules(_, signer, _) {
     signer.id == official.caller.id
       and signer.is_referee == (official.caller.role >= Int(Role.referee))
+  }
+
+  // Each change records one step, which is the one that `keep_rules` gave.
+  claim if succeeds { steps.record.calls.size == 1 }
+  claim before steps.record(_, mark_id, recorded) {
+    mark_id == id and any keep_rules(_, _, _) returned given { given == recorded }
   }
 
   signer = Signer {

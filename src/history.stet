@@ -103,6 +103,10 @@ fn download(_: SignedIn<Text>, wanted: Wanted) -> Response {
   db.each_batch(
     "select * from {all_steps()} signed where step > {wanted.after} order by step",
     (batch: List<Signed>) => {
+      // Each step is written once, in order.
+      claim write_line.calls.size == batch.size
+      claim before write_line(_, step) { batch.get(write_line.calls.size) == some(step) }
+
       for step in batch { write_line(edit sheet, step) }
     },
   )
@@ -124,6 +128,15 @@ table Column | format: csv.ColumnFormat {
 }
 
 fn write_line(edit sheet: csv.Writer, step: Signed) {
+  // A step has the very cells that the clerk's list has for the same values.
+  claim csv.Writer.write_row.calls.size == 1
+  claim before csv.Writer.write_row(_, cells) {
+    cells.size == Column.all.size + Value.all.size and every at, value in Value.all {
+      cells[Column.all.size + at]
+        == mark_cells.cell(step.recorded.event, step.recorded.change.mark, value)
+    }
+  }
+
   (event, mark) = (step.recorded.event, step.recorded.change.mark)
   values = Value.all.map(value => mark_cells.cell(event, mark, value))
   sheet.write_row(Column.all.map(column => cell(step, column)) + values)

@@ -21,6 +21,8 @@ pub Field is Json
 pub Field is Row
 
 pub fn changed_fields(before: Entry, after: Entry) -> List<Field> {
+  claim result.is_empty() == (before == after)
+
   Field.all.filter(field => match field {
     :event_id => before.event_id != after.event_id
     :athlete => before.athlete != after.athlete
