@@ -86,9 +86,11 @@ test "a wrong mark that got past the database is never shown" {
       _ = db.execute("alter table mark drop constraint official_mark_follows_entry")
       _ = db.execute("alter table mark disable trigger user")
       _ = db.execute("update mark set official_mark = 10.43 where id = 1")
+      _ = db.execute("alter table step disable trigger user")
+      _ = db.execute("update step set official_mark = 10.43 where mark_id = 1")
     }
 
-    for path in ["/marks", "/marks/1", "/certified.csv"] {
+    for path in ["/marks", "/marks/1", "/certified.csv", "/marks/1/history", "/history.csv"] {
       expect referee().get(path).status() == 500
     }
   })
