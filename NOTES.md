@@ -35,6 +35,7 @@ None.
 - A withdrawn mark is left only in the history, even if it was certified, and its id is never used again.
 - Each entry, countersignature, correction and withdrawal is one step, even a correction that changes nothing. A refused request, or a retry with the same `Idempotency-Key`, adds none.
 - Steps are numbered from 1 across the meet, without gaps, in the order in which they took effect.
+- `history.csv` has the steps that there were when it was asked for. If the database fails partway through a long one, the connection is broken off, so that it doesn't look complete.
 - A step keeps its revision's values for good, and doesn't stand in the way of changing an offset or deleting an event.
 - A step's `list` is about the ordinary list, so certifying, correcting or withdrawing a rejected mark has none.
 - `was_rejected` is true exactly when an earlier revision in the mark's own history was `wind_assisted` or `wind_missing`. It changes no verdict and bars no signature, and a mark that's withdrawn and entered again starts afresh.

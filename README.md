@@ -104,7 +104,7 @@ A step has, where they apply:
 - Each change to a decision hands exactly one step to be saved. That has the right action, caller, revision and values, and has a reason exactly if it's a correction or a withdrawal. A correction's `changed` is empty exactly when the entry is the same. Which fields it names, numbering the step and saving it are only tested.
 - That step says `added` exactly when the change gave the clerk's list the mark, and `removed` exactly when it took it off. A mark that's on the list never changes without a `removed`.
 - Of the marks that the database returns for the clerk's list, exactly those with two different signers and, unless rejections were asked for, a legal wind reading are written, once each and in order.
-- Each cell of a mark's row is handed to the CSV writer with that mark's own value. Its numbers read back exactly, and a missing reading is neither a number nor a blank. Each step that the database returns for `history.csv` is written once, in order, with such cells from `event` to `metres`. Its other cells are only tested.
+- Each cell of a mark's row is handed to the CSV writer with that mark's own value. Its numbers read back exactly, and a missing reading is neither a number nor a blank. A step's row in `history.csv` has such cells from `event` to `metres`. Its other cells, and that every step is sent, are only tested.
 - A start disables a referee only if it has found another who is working, and goes on to cancel the invitations exactly when it has disabled one. The server doesn't listen if that step fails. That the step runs for the name in `DISABLE_REFEREE`, finding the referees, and what disabling and cancelling do are only tested.
 
 The proofs stop at the database and at the libraries. They don't say which rows a query finds or a write saves, or that a request was read rightly and came from whom it claims. Where one says that something is accepted, that's by the decision's own rules, and it's only tested that the route lets it through. None is about signing in or sessions. A signer is an account, and no proof says that two accounts are two people.

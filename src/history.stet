@@ -3,8 +3,9 @@ import csv
 import error
 import json { Json }
 import sql { Row }
+import tasks
 import server/db { Page, Tx }
-import server/http { Response, SignedIn }
+import server/http { SignedIn }
 import server/members_sql
 import server/owned
 import server/sheets
@@ -16,7 +17,7 @@ import ./steps { Action, Field, ListChange, Recorded }
 
 pub fn add_routes(edit router: http.Router<Text>) {
   router.query("GET /marks/:id/history", show_history)
-  router.read("GET /history.csv", download)
+  router.stream("GET /history.csv", download)
 }
 
 // A step, with the name of whoever took it.
@@ -94,24 +95,46 @@ type StepNumber = Int where it >= 0, "must be a whole number, 0 or more"
 
 data Wanted is http.Query { after: StepNumber = 0 }
 
-fn download(_: SignedIn<Text>, wanted: Wanted) -> Response {
-  var sheet = mark_cells.new_sheet(before: Column.all.map(column => Heading {
-    name: column.name,
-    format: column.format,
-  }))
+const steps_per_batch = 500
 
-  db.each_batch(
-    "select * from {all_steps()} signed where step > {wanted.after} order by step",
-    (batch: List<Signed>) => {
-      // Each step is written once, in order.
-      claim write_line.calls.size == batch.size
-      claim before write_line(_, step) { batch.get(write_line.calls.size) == some(step) }
+// The history never shrinks, so it's sent in batches and not held in memory. They need no snapshot,
+// since every step up to the last is already there and never changes.
+fn download(_: SignedIn<Text>, edit out: http.Stream, wanted: Wanted) {
+  headings = Column.all.map(column => Heading { name: column.name, format: column.format })
+  var sheet = mark_cells.new_sheet(before: headings)
+  last = last_step()
+  out.send_with(http.bytes(200, sheets.content_type, []).as_attachment("history.csv"), to => {
+    to.add("\u{feff}{sheet.take_text()}")  // Excel needs this mark to show letters outside ASCII.
+    for sent in wanted.after..last by steps_per_batch {
+      write_lines(edit sheet, steps_between(sent + 1, min(sent + steps_per_batch, last)))
+      to.add(sheet.take_text())
+    }
+  })
+}
 
-      for step in batch { write_line(edit sheet, step) }
-    },
+// A stream has no time limit of its own, so these two have a request's usual one.
+
+fn last_step() -> Int {
+  tasks.limit_waits(30s, () => {
+    db.one<Int>("select step from {access.steps()} order by step desc limit 1") else 0
+  })
+}
+
+fn steps_between(first: Int, last: Int) -> List<Signed> {
+  tasks.limit_waits(
+    30s,
+    () => db.all<Signed>(
+      "select * from {all_steps()} signed where step between {first} and {last} order by step"
+    ),
   )
+}
 
-  sheets.download("history.csv", sheet)
+fn write_lines(edit sheet: csv.Writer, batch: [Signed]) {
+  // Each step is written once, in order.
+  claim write_line.calls.size == batch.size
+  claim before write_line(_, step) { batch.get(write_line.calls.size) == some(step) }
+
+  for step in batch { write_line(edit sheet, step) }
 }
 
 // The columns that come before the mark's values.

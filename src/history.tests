@@ -214,6 +214,7 @@ test "`after` has to be a whole number, 0 or more" {
     }
 
     _ = meet.ann.post("/marks", entry(meet.jump, legal_jump))
+    expect meet.ann.get("/history.csv").header("content-type") == "text/csv; charset=utf-8"
     expect rows_of(meet.ann, "/history.csv?after=0", "step") == ["1"]
     expect rows_of(meet.ann, "/history.csv?after={Int.max_value()}", "step").is_empty()
   })
