@@ -17,6 +17,8 @@ None.
 11. A mark never changes without its step, and no step is ever altered or lost.
 12. If I apply the later steps' `added` and `removed` to the list that I downloaded, I get exactly today's list, even while officials are working.
 13. An earlier signature in the history never counts toward certifying a later revision.
+14. Only a referee brings a mark back, and the history always says who did and why.
+15. Restoring one mark changes no other.
 
 ## Other rules that a user would notice
 - A time that is already a whole hundredth stays: 10.2 + 0.24 is 10.44, and 10.2 + 0.241 is 10.45.
@@ -29,15 +31,19 @@ None.
 - The list has certified rejections only if the clerk asks for them, so that nobody takes a rejected mark for a record.
 - Different officials are different accounts, and the list names both. The referee is trusted to give each person one working account at a time, and not to invent an official or use a real one's code.
 - An official who becomes the referee is trusted not to countersign their own earlier marks.
-- A performance that's entered twice isn't refused, since an athlete can match their own mark. If both entries are countersigned, it's listed twice.
+- A performance that's entered twice isn't refused, since an athlete can match their own mark. If both entries are countersigned, it's listed twice, even if one was withdrawn before the other was entered and has since been restored.
 - Any official may correct a pending mark, as when its reading turns up. Only a referee may correct a certified one, which is then pending again.
-- A correction or a withdrawal needs a reason of 1 to 500 characters, not all blank, which is kept exactly as it's sent. A withdrawal also names the revision that the referee has read.
-- A withdrawn mark is left only in the history, even if it was certified, and its id is never used again.
-- Each entry, countersignature, correction and withdrawal is one step, even a correction that changes nothing. A refused request, or a retry with the same `Idempotency-Key`, adds none.
+- A correction, a withdrawal or a restoration needs a reason of 1 to 500 characters, not all blank, which is kept exactly as it's sent. A withdrawal also names the revision that the referee has read, and a restoration the one that was withdrawn.
+- A withdrawn mark is left only in the history until it's restored, even if it was certified. No other mark ever gets its id.
+- A restored mark comes back as it stood, with its id, revision, values and signatures, and with its revision's `reason`, `was_rejected`, `certified_at` and `step`. Restoring isn't signing, so any referee may do it, and it can be withdrawn and restored any number of times.
+- A mark can't be restored once its event has been deleted, even if a new event has the same name. A hand time can't be restored while the offset at its distance isn't the one that it was converted with. Either would break rule 2 or 3 as it stood, and rule 5 if it were judged afresh.
+- A restored mark keeps the signatures of accounts that have been disabled since, as it would have if it had never been withdrawn. So a certified one is certified again, and a pending one has the same limits on who may countersign it.
+- Each entry, countersignature, correction, withdrawal and restoration is one step, even a correction that changes nothing. A refused request, or a retry with the same `Idempotency-Key`, adds none.
 - Steps are numbered from 1 across the meet, without gaps, in the order in which they took effect.
 - `history.csv` has the steps that there were when it was asked for. If the database fails partway through a long one, the connection is broken off, so that it doesn't look complete.
 - A step keeps its revision's values for good, and doesn't stand in the way of changing an offset or deleting an event.
-- A step's `list` is about the ordinary list, so certifying, correcting or withdrawing a rejected mark has none.
+- A step's `list` is about the ordinary list, so certifying, correcting, withdrawing or restoring a rejected mark has none.
+- A restored mark's row keeps its earlier `step`, so a clerk who catches up can be told to add a mark that they already have. An `added` replaces any row with that id.
 - `was_rejected` is true exactly when an earlier revision in the mark's own history was `wind_assisted` or `wind_missing`. It changes no verdict and bars no signature, and a mark that's withdrawn and entered again starts afresh.
 - In a meet that began before history was kept, each signature that stood became a step, in order of signing. A countersignature comes after its own entry, whatever the clocks said.
 - An event can't be edited, and can be deleted only while it has no marks. To change an offset, first withdraw the hand times at its distance.
