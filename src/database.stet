@@ -198,5 +198,19 @@ pub Migrations is db.Schema {
         update step_counter set last_step = (select count(*) from step)
         """,
     ),
+    // A revision can be withdrawn and restored many times, but its other steps still happen once.
+    // An older build can't read the new action, so it mustn't start.
+    db.step(
+      "allow_restored_steps",
+      """
+        alter table step
+          drop constraint step_action_check,
+          add constraint step_action_check
+            check (action in ('entered', 'countersigned', 'corrected', 'withdrawn', 'restored')),
+          drop constraint step_mark_id_revision_action_key;
+        create unique index step_mark_id_revision_action_key on step (
+          mark_id, revision, action, (case when action in ('withdrawn', 'restored') then step else 0 end))
+        """,
+    ).block_rollback(),
   ]
 }

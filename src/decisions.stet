@@ -159,6 +159,51 @@ pub fn Decision.withdraw(edit self, signer: Signer, seen: Int, reason: Reason) -
   step
 }
 
+// Undoes a withdrawal. `history` has the steps that signed the mark, newest first.
+pub fn Decision.restore(
+  edit self,
+  signer: Signer,
+  seen: Int,
+  reason: Reason,
+  history: [Step],
+) -> Step {
+  if not signer.is_referee { fail error.forbidden("only a referee can restore a mark") }
+  if @current is not none {
+    fail error.conflict("the mark isn't withdrawn", code: "not_withdrawn")
+  }
+
+  withdrawn = last_signed(history)
+  restored = withdrawn.current else fail error.not_found()
+  if restored.revision != seen {
+    fail error.conflict(
+      "the mark was withdrawn at revision {restored.revision}",
+      code: "stale_revision",
+    )
+  }
+
+  self = withdrawn
+  Step { ..signer.step(:restored, restored, @if_listed(:added)), reason }
+}
+
+// Returns the newest revision in `history`, with its own signatures.
+fn last_signed(history: [Step]) -> Decision {
+  last = history.first() else return Decision {}
+  var signatures = Map<Text, Signature>()
+  for step in history {
+    if step.revision == last.revision and capacity_of(step.action) is some(capacity) {
+      signatures[step.official_id] = Signature { capacity, signed_at: step.at }
+    }
+  }
+
+  Decision { current: Revision { mark: last.mark, revision: last.revision }, signatures }
+}
+
+table capacity_of(action: Action) -> Capacity? {
+  :entered or :corrected  => :entered
+  :countersigned          => :countersigned
+  :withdrawn or :restored => none
+}
+
 // Returns the current revision, if that's the one that was seen.
 fn Decision.check_revision(self, seen: Int) -> Revision {
   current = @current else fail error.not_found()
@@ -189,6 +234,7 @@ spec fn is_told_by(step: Step, before: Decision, after: Decision) -> Bool {
       and after.current == told
       and told.revision == replaced.revision + 1
     :withdrawn => before.current == told and after.current is none
+    :restored => before.current is none and after.current == told
   }
 }
 

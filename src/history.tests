@@ -2,8 +2,8 @@ import keys
 import tasks
 import server/scenarios { Reply, TestClient, anonymous, start }
 import ./scenes {
-  add_sprint, entry, joined, legal_jump, steps_of, try_correct, try_countersign, try_disable,
-  try_offset, try_withdraw, until_answered, with_meet,
+  add_sprint, entry, joined, legal_jump, rows_of, steps_of, try_correct, try_countersign,
+  try_disable, try_offset, try_withdraw, until_answered, with_meet,
 }
 
 with scenarios
@@ -109,13 +109,6 @@ test "a refused request adds no step" {
 }
 
 // ## The meet's history
-
-// Returns each row of a download, with the named columns joined by bars.
-fn rows_of(reader: TestClient, path: Str, names: Str) -> List<Text> {
-  rows = csv.rows(reader.get(path).body, ',')
-  columns = names.words().map(name => rows[0].find(name) else panic("no column has that name"))
-  rows[1..].map(cells => columns.map(at => cells[at]).join("|"))
-}
 
 test "a mark that's corrected, certified, corrected again and withdrawn leaves its whole story" {
   with_meet(meet => {

@@ -23,6 +23,7 @@ fn set_up_team(name: Str) -> Customer {
   _ = try_countersign(official, id, 2)
   pending = rita.post("/marks", entry(jump, legal_jump, name)).int_at("id")
   _ = try_correct(rita, pending, 1, jump, legal_jump)
+  _ = try_withdraw(rita, rita.post("/marks", entry(jump, legal_jump, name)).int_at("id"))
   Customer {
     people: [rita, official, clerk],
     refused: [
@@ -31,6 +32,7 @@ fn set_up_team(name: Str) -> Customer {
       (official, "POST PUT DELETE /events/*"),
       (official, "PUT /offsets/*"),
       (official, "/marks/:id/withdraw"),
+      (official, "/marks/:id/restore"),
     ],
   }
 }

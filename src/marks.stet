@@ -1,4 +1,4 @@
-// The routes by which officials enter, read, countersign, correct and withdraw marks.
+// The routes by which officials enter, read, countersign, correct, withdraw and restore marks.
 import error
 import format
 import json { Json }
@@ -21,6 +21,7 @@ pub fn add_routes(edit router: http.Router<Text>) {
   router.change_then("POST /marks/:id/countersign", countersign, find_view)
   router.change_then("PUT /marks/:id", correct, find_view)
   router.change("POST /marks/:id/withdraw", withdraw)
+  router.change_then("POST /marks/:id/restore", restore, find_view)
 }
 
 // The id of the mark that a change wrote, from which its reply is made.
@@ -116,4 +117,16 @@ fn withdraw(official: Official, edit tx: Tx, id: Int, withdrawal: Withdrawal) {
   decisions.update(edit tx, official, id, (decision, signer) => {
     decision.withdraw(signer, withdrawal.revision, withdrawal.reason)
   })
+}
+
+// `revision` is the one that was withdrawn.
+data Restoration is Json { revision: Int, reason: Reason }
+
+fn restore(official: Official, edit tx: Tx, id: Int, restoration: Restoration) -> Saved {
+  history = steps.last_signings(edit tx, id)
+  decisions.update(edit tx, official, id, (decision, signer) => {
+    decision.restore(signer, restoration.revision, restoration.reason, history)
+  })
+
+  saved(id)
 }

@@ -1,5 +1,6 @@
 // Helpers for the tests that run the real server beside an empty database, on a simulated network
 // and clock.
+import csv
 import json { Json }
 import keys { FakeKeys }
 import server/db { Schema }
@@ -157,6 +158,11 @@ pub fn try_withdraw(by: TestClient, id: Int, revision: Int = 1, reason: Str = "A
   by.post("/marks/{id}/withdraw", withdrawal.finish())
 }
 
+pub fn try_restore(by: TestClient, id: Int, revision: Int = 1, reason: Str = "An appeal") -> Reply {
+  restoration = json.object().put("revision", revision).put("reason", reason)
+  by.post("/marks/{id}/restore", restoration.finish())
+}
+
 // Returns a line for each of a mark's steps, with the named fields joined by bars. One that the
 // step lacks is a dash.
 pub fn steps_of(reader: TestClient, id: Int, names: Str) -> List<Text> {
@@ -169,4 +175,11 @@ pub fn steps_of(reader: TestClient, id: Int, names: Str) -> List<Text> {
 
     names.words().map(name => fields.get(name) else "-").join("|")
   })
+}
+
+// Returns each row of a download, with the named columns joined by bars.
+pub fn rows_of(reader: TestClient, path: Str, names: Str) -> List<Text> {
+  rows = csv.rows(reader.get(path).body, ',')
+  columns = names.words().map(name => rows[0].find(name) else panic("no column has that name"))
+  rows[1..].map(cells => columns.map(at => cells[at]).join("|"))
 }

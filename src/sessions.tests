@@ -4,7 +4,8 @@ import server/scenarios { TestClient, anonymous, kill, start, wait }
 import server/two_worlds
 import ./scenes {
   add_jump, entry, joined, legal_jump, password_of, referee, signed_in, try_correct,
-  try_countersign, try_end_others, try_login, try_new_password, until_answered, with_server,
+  try_countersign, try_end_others, try_login, try_new_password, try_restore, try_withdraw,
+  until_answered, with_server,
 }
 
 with scenarios
@@ -126,8 +127,11 @@ test "nobody else, even a referee, can tell where an official is signed in" {
     id = ann.post("/marks", entry(jump, legal_jump)).int_at("id")
     _ = worlds.secretly(owner: ann, outsiders, () => try_login("ann", password_of("ann")))
 
-    // The search can't make up a correction by itself.
+    // The search can't make up a correction or a restoration by itself.
     for at, outsider in outsiders { _ = try_correct(outsider, id, at + 1, jump, legal_jump) }
+    withdrawn = ann.post("/marks", entry(jump, legal_jump)).int_at("id")
+    _ = try_withdraw(outsiders[0], withdrawn)
+    for outsider in outsiders { _ = try_restore(outsider, withdrawn) }
   })
 }
 

@@ -8,7 +8,7 @@ import server/row
 import ./access
 import ./judging { Entry, Mark }
 
-pub type Action = entered | countersigned | corrected | withdrawn
+pub type Action = entered | countersigned | corrected | withdrawn | restored
 pub Action is Json
 pub Action is Row
 
@@ -65,4 +65,13 @@ pub fn record(edit tx: Tx, mark_id: Int, change: Step) {
     )
   )
   tx.insert(access.steps_to_add(), Recorded { step, mark_id, event, change })
+}
+
+// Returns the last two steps at which a mark was signed, newest first. A revision has no more.
+pub fn last_signings(edit tx: Tx, mark_id: Int) -> List<Step> {
+  tx.all<Step>("""
+    select * from {access.steps()}
+    where mark_id = {mark_id} and action in ('entered', 'countersigned', 'corrected')
+    order by revision desc, step desc limit 2
+    """)
 }

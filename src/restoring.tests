@@ -1,0 +1,128 @@
+// A referee brings back a withdrawn mark.
+import keys
+import server/scenarios { Reply, anonymous, wait }
+import ./scenes {
+  FreshMeet, add_sprint, entry, joined, legal_jump, rows_of, steps_of, try_correct, try_countersign,
+  try_offset, try_restore, try_withdraw, with_meet,
+}
+
+with scenarios
+with Keys, keys.KeyChecks = scenes.fake_keys()
+
+// Ann enters a mark, and Bo countersigns it a little later.
+fn certify(meet: FreshMeet, event_id: Int, fields: Str) {
+  id = meet.ann.post("/marks", entry(event_id, fields)).int_at("id")
+  wait(1s)
+  expect try_countersign(meet.bo, id).status() == 200
+  wait(1s)
+}
+
+fn fields_of(reply: Reply, names: Str) -> Text {
+  names.words().map(name => reply.json_at(name)).join(" ")
+}
+
+test "a certified mark comes back just as it stood, and the history says who did that and why" {
+  with_meet(meet => {
+    (rita, cleo) = (meet.rita, joined("cleo", "clerk"))
+    certify(meet, meet.jump, `"metres":7.50,"wind_mps":1.0`)
+    (shown, list) = (rita.get("/marks/1").body, cleo.get("/certified.csv").body)
+    expect try_withdraw(rita, 1, 1, "Foul").status() == 204
+
+    restored = try_restore(rita, 1, 1, "Appeal upheld")
+    expect restored.status() == 200 and restored.body == shown and not restored.contains("reason")
+    expect fields_of(restored, "status revision entered_by countersigned_by")
+      == `"certified" 1 "ann" "bo"`
+    expect cleo.get("/certified.csv").body == list and list.ends_with(",false,2\r\n")
+
+    expect rows_of(cleo, "/history.csv?after=2", "step action by revision reason metres list")
+      == ["3|withdrawn|rita|1|Foul|7.50|removed", "4|restored|rita|1|Appeal upheld|7.50|added"]
+    expect steps_of(cleo, 1, "action reason changed")[3] == "restored|Appeal upheld|-"
+  })
+}
+
+test "a pending mark comes back pending, with its own revision's reason and warning" {
+  with_meet(meet => {
+    (ann, rita, jump) = (meet.ann, meet.rita, meet.jump)
+    _ = ann.post("/marks", entry(jump, `"metres":7.50,"wind_mps":2.4`))
+    _ = try_correct(ann, 1, 1, jump, `"metres":7.50,"wind_mps":1.9`, "Misread the gauge")
+    _ = try_withdraw(rita, 1, 2)
+    expect fields_of(try_restore(rita, 1, 2), "status revision entered_by reason was_rejected")
+      == `"pending" 2 "ann" "Misread the gauge" true`
+
+    expect try_countersign(ann, 1, 2).status() == 409
+    expect try_countersign(meet.bo, 1, 2).status() == 200
+    expect steps_of(ann, 1, "step action list")[2..]
+      == ["3|withdrawn|-", "4|restored|-", "5|countersigned|added"]
+  })
+}
+
+test "a certified rejection comes back as one, and stays off the ordinary list" {
+  with_meet(meet => {
+    (rita, sprint) = (meet.rita, add_sprint("100 m", 100))
+    _ = try_offset(rita, 100, "0.24")
+    certify(meet, sprint, `"seconds":10.2,"timing":"hand"`)
+    _ = try_withdraw(rita, 1)
+    expect fields_of(try_restore(rita, 1), "official_mark status verdict was_rejected")
+      == `10.44 "certified" "wind_missing" false`
+
+    expect steps_of(rita, 1, "action list")[2..] == ["withdrawn|-", "restored|-"]
+    expect rows_of(rita, "/certified.csv", "id").is_empty()
+    expect rows_of(rita, "/certified.csv?include_rejected=true", "id wind_mps") == ["1|NWI"]
+  })
+}
+
+test "a restoration that's refused changes nothing" {
+  with_meet(meet => {
+    (ann, rita) = (meet.ann, meet.rita)
+    _ = ann.post("/marks", entry(meet.jump, legal_jump))
+    standing = try_restore(rita, 1)
+    expect standing.status() == 409 and standing.text_at("code") == "not_withdrawn"
+    _ = try_withdraw(rita, 1)
+
+    for by in [ann, joined("cleo", "clerk")] {
+      for id in [1, 99] { expect try_restore(by, id).status() == 403 }
+    }
+
+    expect try_restore(anonymous(), 1).status() == 401
+    unexplained = ["", "   ", "x".repeat(501)].map(reason => try_restore(rita, 1, 1, reason))
+    for reply in unexplained + [rita.post("/marks/1/restore", `{"revision":1}`)] {
+      expect reply.status() == 400 and reply.text_at("field") == "reason"
+    }
+
+    stale = try_restore(rita, 1, 2)
+    expect stale.status() == 409 and stale.text_at("code") == "stale_revision"
+    expect try_restore(rita, 99).status() == 404
+
+    expect ann.get("/marks/1").status() == 404
+    expect rows_of(ann, "/history.csv", "step action") == ["1|entered", "2|withdrawn"]
+  })
+}
+
+test "a restored mark is like any other, and no other comes back with it" {
+  with_meet(meet => {
+    (rita, jump) = (meet.rita, meet.jump)
+    for _ in 0..2 { certify(meet, jump, legal_jump) }
+    for id in [1, 2] { _ = try_withdraw(rita, id) }
+    replies = [try_restore(rita, 1), try_withdraw(rita, 1), try_restore(rita, 1)]
+    expect replies.map(reply => reply.status()) == [200, 204, 200]
+    expect rows_of(rita, "/certified.csv", "id") == ["1"]
+
+    corrected = try_correct(rita, 1, 1, jump, `"metres":7.45,"wind_mps":1.0`)
+    expect fields_of(corrected, "status revision") == `"pending" 2`
+    expect rows_of(rita, "/history.csv?after=6", "step mark_id list")
+      == ["7|1|added", "8|1|removed", "9|1|added", "10|1|removed"]
+    expect meet.ann.post("/marks", entry(jump, legal_jump)).int_at("id") == 3
+  })
+}
+
+test "an earlier revision doesn't come back, and nor do its signatures" {
+  with_meet(meet => {
+    certify(meet, meet.jump, legal_jump)
+    corrected = try_correct(meet.rita, 1, 1, meet.jump, legal_jump)
+    _ = try_withdraw(meet.rita, 1, 2)
+    expect try_restore(meet.rita, 1, 1).text_at("code") == "stale_revision"
+
+    restored = try_restore(meet.rita, 1, 2)
+    expect restored.body == corrected.body and restored.text_at("status") == "pending"
+  })
+}
