@@ -36,7 +36,7 @@ None.
 - A correction, a withdrawal or a restoration needs a reason of 1 to 500 characters, not all blank, which is kept exactly as it's sent. A withdrawal also names the revision that the referee has read, and a restoration the one that was withdrawn.
 - A withdrawn mark is left only in the history until it's restored, even if it was certified. No other mark ever gets its id.
 - A restored mark comes back as it stood, with its id, revision, values and signatures, and with its revision's `reason`, `was_rejected`, `certified_at` and `step`. Restoring isn't signing, so any referee may do it, and it can be withdrawn and restored any number of times.
-- A mark can't be restored once its event has been deleted, even if a new event has the same name. A hand time can't be restored while the offset at its distance isn't the one that it was converted with. Either would break rule 2 or 3 as it stood, and rule 5 if it were judged afresh.
+- A mark can't be restored once its event has been deleted, even if a new event has the same name. A hand time can't be restored while the offset at its distance isn't the one that it was converted with. Both get a 409, since judging it afresh would put its signatures on a mark that the signers didn't see.
 - A restored mark keeps the signatures of accounts that have been disabled since, as it would have if it had never been withdrawn. So a certified one is certified again, and a pending one has the same limits on who may countersign it.
 - Each entry, countersignature, correction, withdrawal and restoration is one step, even a correction that changes nothing. A refused request, or a retry with the same `Idempotency-Key`, adds none.
 - Steps are numbered from 1 across the meet, without gaps, in the order in which they took effect.

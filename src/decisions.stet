@@ -5,7 +5,7 @@ import sql { Row }
 import server/db { Tx }
 import server/db_group
 import ./access { Official, Role }
-import ./judging { Mark }
+import ./judging { Mark, Terms }
 import ./steps { Action, ListChange, Reason, Step }
 
 // The mark as it now stands. A signer names the revision that they've read.
@@ -159,13 +159,15 @@ pub fn Decision.withdraw(edit self, signer: Signer, seen: Int, reason: Reason) -
   step
 }
 
-// Undoes a withdrawal. `history` has the steps that signed the mark, newest first.
+// Undoes a withdrawal. `history` has the steps that signed the mark, newest first, and `terms` are
+// its event's today.
 pub fn Decision.restore(
   edit self,
   signer: Signer,
   seen: Int,
   reason: Reason,
   history: [Step],
+  terms: Terms?,
 ) -> Step {
   if not signer.is_referee { fail error.forbidden("only a referee can restore a mark") }
   if @current is not none {
@@ -181,6 +183,7 @@ pub fn Decision.restore(
     )
   }
 
+  judging.check_still_stands(restored.mark, terms)
   self = withdrawn
   Step { ..signer.step(:restored, restored, @if_listed(:added)), reason }
 }

@@ -82,6 +82,18 @@ pub fn judge(entry: Entry, terms: Terms) -> Mark {
   }
 }
 
+// A withdrawn mark doesn't hold its event or its offset in place, so either may have changed since.
+// `terms` are today's, and are none if the event has been deleted.
+pub fn check_still_stands(mark: Mark, terms: Terms?) {
+  today = terms else fail error.conflict("the mark's event has been deleted", code: "event_deleted")
+  if mark.offset_seconds is some(offset) and today.offset_seconds != offset {
+    fail error.conflict(
+      "the hand time was converted with an offset of {offset}, which has since been changed",
+      code: "offset_changed",
+    )
+  }
+}
+
 // Returns the mark as it's published, and the offset that went into it.
 fn convert(entry: Entry, terms: Terms) -> (Hundredths, Offset?) {
   match (terms.kind, entry.seconds, entry.timing, entry.metres) {

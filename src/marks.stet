@@ -54,15 +54,19 @@ fn show_entered(official: Official, edit tx: Tx, id: Int) -> Created<View>? {
   Created(try find_view(official, edit tx, id))
 }
 
-fn judge_for_event(edit tx: Tx, entry: Entry) -> Mark {
-  claim if succeeds { result.entry == entry }
-
-  terms = tx.one<Terms>("""
+fn find_terms(edit tx: Tx, event_id: Int) -> Terms? {
+  tx.one<Terms>("""
     select event.kind, event.wind_limit_mps, hand_offset.seconds as offset_seconds
     from {access.events()}
     left join {access.offsets()} on hand_offset.distance_m = event.distance_m
-    where event.id = {entry.event_id}
+    where event.id = {event_id}
     """)
+}
+
+fn judge_for_event(edit tx: Tx, entry: Entry) -> Mark {
+  claim if succeeds { result.entry == entry }
+
+  terms = find_terms(edit tx, entry.event_id)
   judging.judge(entry, error.check_field("event_id", terms, "isn't one of this meet's events"))
 }
 
@@ -124,8 +128,14 @@ data Restoration is Json { revision: Int, reason: Reason }
 
 fn restore(official: Official, edit tx: Tx, id: Int, restoration: Restoration) -> Saved {
   history = steps.last_signings(edit tx, id)
+  terms = if history.first() is some(last) {
+    find_terms(edit tx, last.mark.entry.event_id)
+  } else {
+    none
+  }
+
   decisions.update(edit tx, official, id, (decision, signer) => {
-    decision.restore(signer, restoration.revision, restoration.reason, history)
+    decision.restore(signer, restoration.revision, restoration.reason, history, terms)
   })
 
   saved(id)

@@ -2,8 +2,9 @@
 import keys
 import server/scenarios { Reply, anonymous, wait }
 import ./scenes {
-  FreshMeet, add_sprint, entry, joined, legal_jump, rows_of, steps_of, try_correct, try_countersign,
-  try_offset, try_restore, try_withdraw, with_meet,
+  FreshMeet, add_jump, add_referee, add_sprint, entry, hand_time, joined, legal_jump, rows_of,
+  signed_in, steps_of, try_correct, try_countersign, try_disable, try_offset, try_restore,
+  try_withdraw, with_meet,
 }
 
 with scenarios
@@ -124,5 +125,69 @@ test "an earlier revision doesn't come back, and nor do its signatures" {
 
     restored = try_restore(meet.rita, 1, 2)
     expect restored.body == corrected.body and restored.text_at("status") == "pending"
+  })
+}
+
+// ## When the meet has changed since the withdrawal
+
+test "a mark can't come back once its event is deleted, even to a new one of the same name" {
+  with_meet(meet => {
+    certify(meet, meet.jump, legal_jump)
+    _ = try_withdraw(meet.rita, 1)
+    expect meet.rita.delete("/events/{meet.jump}").status() == 204
+    _ = add_jump("Long jump")
+
+    refusal = try_restore(meet.rita, 1)
+    expect refusal.status() == 409 and refusal.text_at("code") == "event_deleted"
+    expect meet.ann.get("/marks/1").status() == 404 and steps_of(meet.ann, 1, "step").size == 3
+  })
+}
+
+test "a hand time only comes back while its own offset is in force, and then holds that in place" {
+  with_meet(meet => {
+    (rita, sprint) = (meet.rita, add_sprint("100 m", 100))
+    _ = try_offset(rita, 100, "0.24")
+    certify(meet, sprint, hand_time)
+    certify(meet, sprint, `"seconds":10.2,"timing":"automatic","wind_mps":1.0`)
+    for id in [1, 2] { _ = try_withdraw(rita, id) }
+
+    // The last of these would give the same official mark.
+    for seconds in ["0.14", "0.25", "0.239"] {
+      expect try_offset(rita, 100, seconds).status() == 200
+      refusal = try_restore(rita, 1)
+      expect refusal.status() == 409 and refusal.text_at("code") == "offset_changed"
+      expect refusal.contains("an offset of 0.240")
+    }
+
+    expect meet.ann.get("/marks/1").status() == 404 and steps_of(meet.ann, 1, "step").size == 3
+    expect try_restore(rita, 2).json_at("official_mark") == "10.20"
+
+    _ = try_offset(rita, 100, "0.24")
+    expect try_restore(rita, 1).json_at("official_mark") == "10.44"
+    expect try_offset(rita, 100, "0.14").status() == 409
+  })
+}
+
+test "signers who have been disabled count just as if the mark had never been withdrawn" {
+  with_meet(meet => {
+    for by in [meet.rita, meet.rita, meet.ann] {
+      _ = by.post("/marks", entry(meet.jump, legal_jump))
+    }
+
+    certified = try_countersign(meet.ann, 1)
+    for id in 1..=3 { _ = try_withdraw(meet.rita, id) }
+    _ = try_disable(meet.rita, "ann")
+    add_referee("ruth", disabling: "rita")
+    ruth = signed_in("ruth")
+    expect try_restore(meet.rita, 1).status() == 401
+    expect try_restore(ruth, 1).body == certified.body
+
+    for id in [2, 3] {
+      expect try_restore(ruth, id).text_at("status") == "pending"
+      expect try_countersign(meet.bo, id).status() == 403
+    }
+
+    expect try_countersign(ruth, 2).status() == 403
+    expect try_countersign(ruth, 3).text_at("status") == "certified"
   })
 }
