@@ -212,5 +212,36 @@ pub Migrations is db.Schema {
           mark_id, revision, action, (case when action in ('withdrawn', 'restored') then step else 0 end))
         """,
     ).block_rollback(),
+    // A mark can now come and go many times, so only its last step accounts for that.
+    db_rules.on_insert(
+      "mark_comes_with_its_step",
+      "mark",
+      """
+        (select step.action in ('entered', 'restored') and step.revision = new.revision
+          from step where step.mark_id = new.id order by step.step desc limit 1)
+        """,
+    ),
+    db_rules.on_delete(
+      "mark_goes_with_its_step",
+      "mark",
+      """
+        (select step.action = 'withdrawn'
+          from step where step.mark_id = old.id order by step.step desc limit 1)
+        """,
+    ),
+    db_rules.drop("withdrawal_has_its_step"),
+    // Withdrawing or restoring a mark isn't signing it.
+    db_rules.on_insert(
+      "signature_has_a_signing_step",
+      "signature",
+      """
+        exists (
+          select 1 from mark join step on step.mark_id = mark.id and step.revision = mark.revision
+          where mark.id = new.mark_id and step.official_id = new.official_id
+            and step.at = new.signed_at
+            and new.capacity = case when step.action = 'corrected' then 'entered' else step.action end)
+        """,
+    ),
+    db_rules.drop("signature_has_its_step"),
   ]
 }

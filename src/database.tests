@@ -7,7 +7,7 @@ import server/scenarios
 import server/test_db
 import ./scenes {
   add_jump, add_sprint, entry, hand_time, joined, legal_jump, referee, try_countersign, try_offset,
-  with_server,
+  try_restore, try_withdraw, with_meet, with_server,
 }
 
 with scenarios
@@ -136,13 +136,13 @@ test "the database refuses to alter or lose a step, or to change a mark without 
       ("delete from step where step = 3", "step_is_never_lost"),
       (
         "insert into signature select 1, id, 'countersigned', now() from st_member where name = 'ann'",
-        "signature_has_its_step",
+        "signature_has_a_signing_step",
       ),
       ("update mark set athlete = 'Bea' where id = 1", "revision_has_its_step"),
       ("update mark set athlete = 'Bea', revision = 2 where id = 1", "revision_has_its_step"),
       (
         "with unsigned as (delete from signature where mark_id = 1) delete from mark where id = 1",
-        "withdrawal_has_its_step",
+        "mark_goes_with_its_step",
       ),
     ]
     with db.Pool = db.new_pool(), Db = test_db.of_scene() {
@@ -150,6 +150,56 @@ test "the database refuses to alter or lose a step, or to change a mark without 
         refusal = ("{db.execute(change)} rows changed") catch e { "{e.reason}" }
         expect refusal == "it broke the rule {rule}"
       }
+    }
+  })
+}
+
+test "the database doesn't take an old withdrawal or restoration for another change's step" {
+  with_meet(meet => {
+    for id in 1..=2 {
+      _ = meet.ann.post("/marks", entry(meet.jump, legal_jump))
+      _ = try_withdraw(meet.rita, id)
+      expect try_restore(meet.rita, id).status() == 200
+    }
+
+    _ = try_withdraw(meet.rita, 2)
+    changes: List<(sql.Statement, Str)> = [
+      (
+        "with unsigned as (delete from signature where mark_id = 1) delete from mark where id = 1",
+        "mark_goes_with_its_step",
+      ),
+      (
+        """
+          insert into mark (
+            id, revision, event_id, athlete, metres, wind_mps, wind_limit_mps, official_mark, verdict)
+          values (2, 1, 1, 'Ada', 7.52, 1.0, 2.0, 7.52, 'eligible')
+          """,
+        "mark_comes_with_its_step",
+      ),
+      (
+        """
+          with unsigned as (delete from signature where mark_id = 1 returning mark_id)
+          insert into signature
+          select mark_id, official_id, 'entered', at from step join unsigned using (mark_id)
+          where action = 'restored'
+          """,
+        "signature_has_a_signing_step",
+      ),
+    ]
+    with db.Pool = db.new_pool(), Db = test_db.of_scene() {
+      for (change, rule) in changes {
+        refusal = ("{db.execute(change)} rows changed") catch e { "{e.reason}" }
+        expect refusal == "it broke the rule {rule}"
+      }
+
+      expect db.execute("""
+        insert into step (
+          step, mark_id, action, official_id, at, revision, event_id, event, athlete, wind_limit_mps,
+          official_mark, verdict)
+        select 99, mark_id, action, official_id, at, revision, event_id, event, athlete, wind_limit_mps,
+          official_mark, verdict
+        from step where step = 1
+        """) fails error.Error { cause: :duplicate("step_mark_id_revision_action_key"), .. }
     }
   })
 }

@@ -1,4 +1,4 @@
-// Starts the server on a meet that began before history was kept.
+// Starts the server on a meet that an older version began.
 import keys
 import sql
 import server/db { Schema }
@@ -6,12 +6,15 @@ import server/scenarios { start }
 import server/test_db
 import ./database
 import ./main
-import ./scenes { joined, legal_jump, referee, steps_of, try_correct, try_countersign }
+import ./scenes {
+  joined, legal_jump, referee, steps_of, try_correct, try_countersign, try_restore, try_withdraw,
+}
 
 with scenarios
 with Keys, keys.KeyChecks = scenes.fake_keys()
 
 const steps_before_history = 15
+const steps_before_restoring = 22
 
 // Ann and Bo are only invited, so that a scene can invite them again and sign in as them.
 const old_set_up: Sql = """
@@ -22,10 +25,10 @@ const old_set_up: Sql = """
   insert into hand_offset values (100, 0.24)
   """
 
-fn with_old_meet(marks: Sql, scene: fn()) {
+fn with_old_meet(marks: Sql, scene: fn(), step_count: Int = steps_before_history) {
   test_db.run(
     main.main,
-    database.Migrations.steps[..steps_before_history],
+    database.Migrations.steps[..step_count],
     settings: scenes.first_referee,
     inserts: [old_set_up, marks],
     scene,
@@ -91,5 +94,43 @@ test "an old mark's steps have its values, and its entry comes first whatever th
     // Its first two revisions are unknown, but the third is in its history.
     expect rita.get("/marks/2").json_at("was_rejected") == "false"
     expect try_correct(rita, 2, 3, 1, legal_jump).json_at("was_rejected") == "true"
+  })
+}
+
+test "a mark from before history was kept is restored with the signatures that it had" {
+  with_old_meet(two_rejected_times, () => {
+    rita = referee()
+    before = rita.get("/certified.csv?include_rejected=true").body
+    for (id, revision) in [(1, 1), (2, 3)] {
+      shown = rita.get("/marks/{id}").body
+      expect try_withdraw(rita, id, revision).status() == 204
+      expect try_restore(rita, id, revision).body == shown
+    }
+
+    expect rita.get("/certified.csv?include_rejected=true").body == before
+  })
+}
+
+const withdrawn_jump: Sql = """
+  insert into step (
+    step, mark_id, action, official_id, at, reason, revision, list, event_id, event, athlete, metres,
+    wind_mps, wind_limit_mps, official_mark, verdict)
+  select step, nextval, action, id, at::timestamptz, reason, 1, list, 1, 'LJ', 'Ada', 7.50, 1.0, 2.0, 7.50, 'eligible'
+  from nextval('mark_id_seq'), (values
+    (1, 'entered', 'm1', '2027-03-01 08:00Z', null, null),
+    (2, 'countersigned', 'm2', '2027-03-01 08:01Z', null, 'added'),
+    (3, 'withdrawn', 'm2', '2027-03-01 08:02Z', 'Foul', 'removed')
+  ) taken (step, action, id, at, reason, list);
+  update step_counter set last_step = 3
+  """
+
+test "a mark that was withdrawn when that was final can be restored" {
+  with_old_meet(withdrawn_jump, step_count: steps_before_restoring, scene: () => {
+    rita = referee()
+    restored = try_restore(rita, 1)
+    expect "entered_by entered_at countersigned_by countersigned_at".words()
+        .map(name => restored.text_at(name))
+      == ["ann", "2027-03-01T08:00:00.000Z", "bo", "2027-03-01T08:01:00.000Z"]
+    expect steps_of(rita, 1, "step action list")[3] == "4|restored|added"
   })
 }
