@@ -8,7 +8,7 @@ import server/scenarios { Reply, TestClient }
 import ./athletics { Wind }
 import ./scenes {
   add_referee, signed_in, add_jump, add_sprint, entry, joined, referee, try_correct,
-  try_countersign, try_offset, try_withdraw, with_server,
+  try_countersign, try_offset, try_restore, try_withdraw, with_server,
 }
 
 with scenarios
@@ -35,6 +35,7 @@ type Step =
   | countersign(by: Official, position: u8, is_stale: Bool)
   | correct(by: Official, position: u8, is_stale: Bool, attempt: Attempt)
   | withdraw(by: Official, position: u8, is_stale: Bool)
+  | restore(by: Official, position: u8, is_stale: Bool)
   | set_offset(is_for_200_m: Bool, thousandths: u8)
   | disable_rita
 
@@ -53,8 +54,12 @@ data Mark {
 // What's said of a mark or a step, by name. A value that it lacks is left out.
 type Facts = Map<Text, Text>
 
+// A withdrawn mark is put aside, with the values that it had.
+data Withdrawn { mark: Mark, values: Facts }
+
 data Meet {
   marks: List<Mark> = [],
+  withdrawn: List<Withdrawn> = [],
   offsets: Map<Int, Int> = Map(),
   is_rita_disabled: Bool = false,
   history: List<Facts> = [],
@@ -132,8 +137,8 @@ fn Meet.values(self, attempt: Attempt) -> Facts {
 
 fn Mark.is_listed(self) -> Bool { @signers.size == 2 and @attempt.verdict() == "eligible" }
 
-// Adds a step to the history. A mark has no `before` when it's entered, and no `after` when it's
-// withdrawn.
+// Adds a step to the history. A mark has no `before` when it's entered or restored, and no `after`
+// when it's withdrawn.
 fn Meet.note(
   edit self,
   action: Str,
@@ -234,7 +239,30 @@ fn Meet.take_step(edit self, step: Step, clients: [TestClient]) {
       status = if by is :ann | :bo { 403 } else if is_stale { 409 } else { 204 }
       if @is_done(by, reply, status) {
         @note("withdrawn", by, mark, none, "reason {position}")
+        @withdrawn.push(Withdrawn { mark, values: @values(mark.attempt) })
         @marks.remove(at)
+      }
+    }
+    :restore(by, position, is_stale) => {
+      candidates = @withdrawn.map(each => each.mark) + @marks
+      at = wrapped(candidates, position) else return
+      mark = candidates[at]
+      revision = mark.revision - if is_stale { 1 } else { 0 }
+      reply = try_restore(clients[Int(by)], mark.id, revision, "reason {position}")
+      is_as_it_stood = @withdrawn.get(at)?.values == @values(mark.attempt)
+      status = if by is :ann | :bo {
+        403
+      } else if is_stale or not is_as_it_stood {
+        409
+      } else {
+        200
+      }
+
+      if @is_done(by, reply, status) {
+        @note("restored", by, none, mark, "reason {position}")
+        @withdrawn.remove(at)
+        @marks.push(mark)
+        @marks.sort_by(each => each.id)
       }
     }
     :set_offset(is_for_200_m, thousandths) => {
@@ -339,9 +367,12 @@ fn caught_up(clerk: TestClient, list: [Facts]) -> Map<Text, List<Text?>> {
 
 // Generated steps seldom get as far as a second signature, so each meet opens with a certified mark
 // in every event, entered in reverse order, and an official's and a referee's that are pending.
+// They seldom restore a mark either, so it also has a certified and a pending one that are
+// withdrawn, and it ends by trying to restore all that are.
 test "the server agrees with a plain model" (
   opening: [Attempt; 4],
   pending: Attempt,
+  withdrawn: Attempt,
   steps: Steps,
 ) {
   set_time_limit(5m)
@@ -361,6 +392,10 @@ test "the server agrees with a plain model" (
 
     var meet = Meet {}
     meet.take_step(:set_offset(false, 240), clients)
+    for by in [Official.rita, Official.ann] { meet.take_step(:enter(by, withdrawn), clients) }
+    meet.take_step(:countersign(:bo, 0, false), clients)
+    for _ in 0..2 { meet.take_step(:withdraw(:rita, 0, false), clients) }
+
     for at, event in Event.all.reversed() {
       meet.take_step(:enter(:ann, Attempt { ..opening[at], event }), clients)
       meet.take_step(:countersign(:bo, u8(meet.marks.size - 1), false), clients)
@@ -372,6 +407,12 @@ test "the server agrees with a plain model" (
       lists.push(download(clerk, "/certified.csv"))
       meet.take_step(step, clients)
       meet.expect_listed(clerk, include_rejected: false)
+    }
+
+    lists.push(download(clerk, "/certified.csv"))
+    for at in reverse 0..meet.withdrawn.size {
+      meet.take_step(:restore(:ruth, u8(at), false), clients)
+      lists.push(download(clerk, "/certified.csv"))
     }
 
     today = Map.of(download(clerk, "/certified.csv"), row => (row["id"], values_in(row)))

@@ -1,10 +1,11 @@
 // A referee brings back a withdrawn mark.
 import keys
-import server/scenarios { Reply, anonymous, wait }
+import tasks
+import server/scenarios { Reply, anonymous, start, wait }
 import ./scenes {
   FreshMeet, add_jump, add_referee, add_sprint, entry, hand_time, joined, legal_jump, rows_of,
   signed_in, steps_of, try_correct, try_countersign, try_disable, try_offset, try_restore,
-  try_withdraw, with_meet,
+  try_withdraw, until_answered, with_meet,
 }
 
 with scenarios
@@ -128,6 +129,17 @@ test "an earlier revision doesn't come back, and nor do its signatures" {
   })
 }
 
+test "a clerk who catches up can be told to add a restored mark that they already have" {
+  with_meet(meet => {
+    certify(meet, meet.jump, legal_jump)
+    _ = try_withdraw(meet.rita, 1)
+    certify(meet, meet.jump, legal_jump)
+    _ = try_restore(meet.rita, 1)
+    expect rows_of(meet.ann, "/certified.csv", "id step") == ["1|2", "2|5"]
+    expect rows_of(meet.ann, "/history.csv?after=5", "mark_id list") == ["1|added"]
+  })
+}
+
 // ## When the meet has changed since the withdrawal
 
 test "a mark can't come back once its event is deleted, even to a new one of the same name" {
@@ -189,5 +201,74 @@ test "signers who have been disabled count just as if the mark had never been wi
 
     expect try_countersign(ruth, 2).status() == 403
     expect try_countersign(ruth, 3).text_at("status") == "certified"
+  })
+}
+
+// ## Retries, races and faults
+
+test "a mark is restored once, whether the request is retried or sent ten times at once" {
+  set_time_limit(5m)
+  with_meet(meet => {
+    rita = meet.rita
+    certify(meet, meet.jump, legal_jump)
+    _ = try_withdraw(rita, 1)
+    for _ in 0..2 {
+      expect try_restore(rita.with_header("idempotency-key", "k"), 1).status() == 200
+    }
+
+    expect steps_of(rita, 1, "step").size == 4
+
+    // A retry that comes after another withdrawal doesn't undo that one.
+    _ = try_withdraw(rita, 1)
+    expect try_restore(rita.with_header("idempotency-key", "k"), 1).text_at("code")
+      == "already_done"
+
+    statuses = tasks.map_index(10, _ => try_restore(rita, 1).status())
+    expect statuses.sorted() == [200] + List.filled(9, 409)
+    start([])
+    expect rows_of(rita, "/certified.csv", "id") == ["1"]
+    expect rows_of(rita, "/history.csv", "step").size == 6
+  })
+}
+
+test "of a restoration and a change to its offset or its event, exactly one wins" {
+  with_meet(meet => {
+    (rita, sprint, deletes_event) = (meet.rita, add_sprint("100 m", 100), each(false, true))
+    _ = try_offset(rita, 100, "0.24")
+    certify(meet, sprint, hand_time)
+    _ = try_withdraw(rita, 1)
+    statuses = simulate(
+      only: [],
+      () => tasks.map_index(
+        2,
+        i => until_answered(() => match i {
+          0 => try_restore(rita, 1)
+          else => if deletes_event {
+            rita.delete("/events/{sprint}")
+          } else {
+            try_offset(rita, 100, "0.14")
+          }
+        }).status(),
+      ),
+    )
+
+    expect (statuses[0], statuses[1], rita.get("/marks/1").status()) is (200, 409, 200)
+      | (409, 200 | 204, 404)
+  })
+}
+
+test "a restoration is saved whole, with its step, or not at all, whatever fails" {
+  set_time_limit(5m)
+  with_meet(meet => {
+    certify(meet, meet.jump, legal_jump)
+    shown = meet.ann.get("/marks/1").body
+    _ = try_withdraw(meet.rita, 1)
+    reply = simulate(() => try_restore(meet.rita, 1))
+
+    is_restored = meet.ann.get("/marks/1").status() != 404
+    if reply.end is :status(200) { expect is_restored }
+    expect try_restore(meet.rita, 1).status() == if is_restored { 409 } else { 200 }
+    expect meet.ann.get("/marks/1").body == shown
+    expect steps_of(meet.ann, 1, "step action list")[3..] == ["4|restored|added"]
   })
 }
