@@ -65,6 +65,10 @@ pub fn main() {
   // Transactions behave as if they ran one at a time, across all copies of the server. So what a
   // handler has checked is still true when it commits.
   var opened = db.open_from_settings(db.all_serializable())
+
+  // Changes to marks race for the step counter, and the losers run again. A restoration has the
+  // most to do, so in a busy meet it can lose more often than the default allows.
+  opened.max_attempts = 100
   opened.migrate<database.Migrations>()
   with Db = opened {
     members.add_admin_from_env("REFEREE_NAME", "REFEREE_PASSWORD", accounts, Int(Role.referee))

@@ -72,7 +72,8 @@ def random_entry(rng):
     return dict(event_id=jump, athlete=athlete, metres=rng.randint(600, 900) / 100, wind_mps=wind_mps)
 
 
-# Takes one mark through up to three revisions, and notes each change that the server accepts.
+# Takes one mark through up to three revisions, and then any number of withdrawals and restorations.
+# Notes each change that the server accepts.
 def work_on_mark(seed):
     rng = random.Random(seed)
     mark_id, revision = post(ann, "/marks", **random_entry(rng))["id"], 1
@@ -86,9 +87,14 @@ def work_on_mark(seed):
         send(rita, "PUT", f"/marks/{mark_id}", revision=revision, reason=LONGEST_REASON, **random_entry(rng))
         revision += 1
         accepted.append((mark_id, revision, "corrected"))
-    if rng.random() < 0.2:
+    shown = send(ann, "GET", f"/marks/{mark_id}")
+    while rng.random() < 0.35:
         post(rita, f"/marks/{mark_id}/withdraw", revision=revision, reason=LONGEST_REASON)
         accepted.append((mark_id, revision, "withdrawn"))
+        if rng.random() < 0.4:
+            break
+        assert send(rita, "POST", f"/marks/{mark_id}/restore", revision=revision, reason=LONGEST_REASON) == shown
+        accepted.append((mark_id, revision, "restored"))
 
 
 # Applies the steps after `last` to `marks`, and returns the last of them.
