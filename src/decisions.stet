@@ -6,7 +6,7 @@ import server/db { Tx }
 import server/db_group
 import ./access { Official, Role }
 import ./judging { Mark, Terms }
-import ./steps { Action, ListChange, Reason, Step }
+import ./steps { Action, ListChange, Reason, Signings, Step }
 
 // The mark as it now stands. A signer names the revision that they've read.
 pub data Revision is Row { mark: Mark, revision: Int }
@@ -159,16 +159,43 @@ pub fn Decision.withdraw(edit self, signer: Signer, seen: Int, reason: Reason) -
   step
 }
 
-// Undoes a withdrawal. `history` has the steps that signed the mark, newest first, and `terms` are
-// its event's today.
+// Says that a decision is the newest revision in `history`, signed by just those who signed that
+// revision, each as and when they did.
+spec fn is_as_last_signed(decision: Decision, history: Signings) -> Bool {
+  history.first() is some(last)
+    and decision.current == Revision { mark: last.mark, revision: last.revision }
+    and (every step in history {
+      step.revision != last.revision or decision.signatures.has(step.official_id)
+    })
+    and every id, signature in decision.signatures {
+      any step in history {
+        step.revision == last.revision
+          and step.official_id == id
+          and step.at == signature.signed_at
+          and (step.action == :countersigned) == (signature.capacity == :countersigned)
+      }
+    }
+}
+
+// Undoes a withdrawal. `terms` are those of the mark's event today.
 pub fn Decision.restore(
   edit self,
   signer: Signer,
   seen: Int,
   reason: Reason,
-  history: [Step],
+  history: Signings,
   terms: Terms?,
 ) -> Step {
+  claim succeeds
+    == (signer.is_referee
+      and old @current is none
+      and history.first() is some(last)
+      and last.revision == seen
+      and judging.still_stands(last.mark, terms))
+  claim if succeeds {
+    is_as_last_signed(self, history) and result.action == :restored and result.reason == reason
+  }
+
   if not signer.is_referee { fail error.forbidden("only a referee can restore a mark") }
   if @current is not none {
     fail error.conflict("the mark isn't withdrawn", code: "not_withdrawn")
@@ -189,7 +216,7 @@ pub fn Decision.restore(
 }
 
 // Returns the newest revision in `history`, with its own signatures.
-fn last_signed(history: [Step]) -> Decision {
+fn last_signed(history: Signings) -> Decision {
   last = history.first() else return Decision {}
   var signatures = Map<Text, Signature>()
   for step in history {
@@ -245,13 +272,23 @@ spec fn is_told_by(step: Step, before: Decision, after: Decision) -> Bool {
 fn keep_rules(
   edit decision: Decision,
   signer: Signer,
-  change: pure fn(edit Decision, Signer) -> Step fails error.Error,
+  history: Signings,
+  change: pure fn(edit Decision, Signer, Signings) -> Step fails error.Error,
 ) -> Step {
   claim if succeeds and (old decision).is_valid() { decision.is_valid() }
 
+  // Only a referee brings a mark back, and only with the signatures that it had. That signs
+  // nothing, so the rules on signing are about all other changes.
+  claim if succeeds and result.action == :restored {
+    signer.is_referee and (old decision).current is none and is_as_last_signed(decision, history)
+  }
+
   // Nobody signs for someone else, or changes a mark under someone else's signature.
   claim every id: Text {
-    if succeeds and id != signer.id and decision.signatures.get(id) is some(signature) {
+    if succeeds
+        and result.action != :restored
+        and id != signer.id
+        and decision.signatures.get(id) is some(signature) {
       (old decision).signatures.get(id) == some(signature)
         and decision.current == (old decision).current
     }
@@ -259,14 +296,21 @@ fn keep_rules(
 
   // Nobody adds their signature beside one that they may have made from an earlier account.
   claim every id: Text {
-    if succeeds and id != signer.id and decision.signatures.has(id) and may_have_been(signer, id) {
+    if succeeds
+        and result.action != :restored
+        and id != signer.id
+        and decision.signatures.has(id)
+        and may_have_been(signer, id) {
       decision.signatures.has(signer.id) == (old decision).signatures.has(signer.id)
     }
   }
 
   // A mark never becomes certified on the word of a referee who has been disabled.
   claim every id: Text {
-    if succeeds and decision.is_certified() and not (old decision).is_certified() {
+    if succeeds
+        and result.action != :restored
+        and decision.is_certified()
+        and not (old decision).is_certified() {
       id == signer.id or not decision.signatures.has(id) or signer.disabled.get(id) != :referee
     }
   }
@@ -288,14 +332,16 @@ fn keep_rules(
   }
 
   // No signature carries over to another revision, not even the caller's own.
-  claim if succeeds and decision.current != (old decision).current { not decision.is_certified() }
+  claim if succeeds and result.action != :restored and decision.current != (old decision).current {
+    not decision.is_certified()
+  }
 
-  // The step says who did what, and why if that was to correct or withdraw the mark.
+  // The step says who did what, and why if that was to correct, withdraw or restore the mark.
   claim if succeeds {
     is_told_by(result, old decision, decision)
       and result.official_id == signer.id
       and result.at == signer.now
-      and (result.reason is not none) == (result.action is :corrected | :withdrawn)
+      and (result.reason is not none) == (result.action is :corrected | :withdrawn | :restored)
       and (result.changed is not none) == (result.action == :corrected)
   }
 
@@ -310,7 +356,7 @@ fn keep_rules(
     decision == old decision
   }
 
-  change(edit decision, signer)
+  change(edit decision, signer, history)
 }
 
 pub fn new_id(edit tx: Tx) -> Int { db_group.next_id(edit tx, "mark (id)") }
@@ -323,14 +369,16 @@ fn disabled_accounts(edit tx: Tx) -> Map<Text, Role> {
   Map.of(disabled, account => (account.id, Role.all[account.role]))
 }
 
+// `history` is passed on to `change`, and only a restoration needs any.
 pub fn update(
   edit tx: Tx,
   official: Official,
   id: Int,
-  change: pure fn(edit Decision, Signer) -> Step fails error.Error,
+  change: pure fn(edit Decision, Signer, Signings) -> Step fails error.Error,
+  history: Signings = [],
 ) {
   // A change is made in its caller's name and with their rank.
-  claim before keep_rules(_, signer, _) {
+  claim before keep_rules(_, signer, _, _) {
     signer.id == official.caller.id
       and signer.is_referee == (official.caller.role >= Int(Role.referee))
   }
@@ -338,7 +386,7 @@ pub fn update(
   // Each change records one step, which is the one that `keep_rules` gave.
   claim if succeeds { steps.record.calls.size == 1 }
   claim before steps.record(_, mark_id, recorded) {
-    mark_id == id and any keep_rules(_, _, _) returned given { given == recorded }
+    mark_id == id and any keep_rules(_, _, _, _) returned given { given == recorded }
   }
 
   signer = Signer {
@@ -357,12 +405,12 @@ pub fn update(
     Decision.is_valid,
     decision => {
       // What's saved is what `keep_rules` made of what was loaded.
-      claim before keep_rules(loaded, _, _) { loaded == old decision }
+      claim before keep_rules(loaded, _, _, _) { loaded == old decision }
       claim if succeeds {
-        any keep_rules(changed, _, _) returned _ { changed == decision }
+        any keep_rules(changed, _, _, _) returned _ { changed == decision }
       }
 
-      keep_rules(edit decision, signer, change)
+      keep_rules(edit decision, signer, history, change)
     },
   )
 

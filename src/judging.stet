@@ -82,9 +82,22 @@ pub fn judge(entry: Entry, terms: Terms) -> Mark {
   }
 }
 
+pub spec fn still_stands(mark: Mark, terms: Terms?) -> Bool {
+  terms is some(today)
+    and (mark.entry.timing != :hand or today.offset_seconds == mark.offset_seconds)
+}
+
 // A withdrawn mark doesn't hold its event or its offset in place, so either may have changed since.
 // `terms` are today's, and are none if the event has been deleted.
 pub fn check_still_stands(mark: Mark, terms: Terms?) {
+  claim succeeds == still_stands(mark, terms)
+
+  // A time never comes back with a conversion that the meet no longer uses.
+  claim if succeeds and mark.entry.timing == :hand and mark.entry.seconds is some(time) {
+    terms?.offset_seconds is some(offset)
+      and is_rounded_up(mark.official_mark, time.units + offset.units)
+  }
+
   today = terms else fail error.conflict("the mark's event has been deleted", code: "event_deleted")
   if mark.offset_seconds is some(offset) and today.offset_seconds != offset {
     fail error.conflict(

@@ -76,7 +76,7 @@ fn enter(official: Official, edit tx: Tx, entry: Entry) -> Saved {
 
   mark = judge_for_event(edit tx, entry)
   id = decisions.new_id(edit tx)
-  decisions.update(edit tx, official, id, (decision, signer) => decision.enter(signer, mark))
+  decisions.update(edit tx, official, id, (decision, signer, _) => decision.enter(signer, mark))
   saved(id)
 }
 
@@ -86,7 +86,7 @@ data Seen is Json { revision: Int }
 fn countersign(official: Official, edit tx: Tx, id: Int, seen: Seen) -> Saved {
   claim before Decision.countersign(_, _, revision) { revision == seen.revision }
 
-  decisions.update(edit tx, official, id, (decision, signer) => {
+  decisions.update(edit tx, official, id, (decision, signer, _) => {
     decision.countersign(signer, seen.revision)
   })
 
@@ -104,7 +104,7 @@ fn correct(official: Official, edit tx: Tx, id: Int, correction: Correction) -> 
   }
 
   mark = judge_for_event(edit tx, correction.entry.value)
-  decisions.update(edit tx, official, id, (decision, signer) => {
+  decisions.update(edit tx, official, id, (decision, signer, _) => {
     decision.correct(signer, correction.revision, mark, correction.reason)
   })
 
@@ -118,7 +118,7 @@ fn withdraw(official: Official, edit tx: Tx, id: Int, withdrawal: Withdrawal) {
     revision == withdrawal.revision and reason == withdrawal.reason
   }
 
-  decisions.update(edit tx, official, id, (decision, signer) => {
+  decisions.update(edit tx, official, id, (decision, signer, _) => {
     decision.withdraw(signer, withdrawal.revision, withdrawal.reason)
   })
 }
@@ -127,6 +127,17 @@ fn withdraw(official: Official, edit tx: Tx, id: Int, withdrawal: Withdrawal) {
 data Restoration is Json { revision: Int, reason: Reason }
 
 fn restore(official: Official, edit tx: Tx, id: Int, restoration: Restoration) -> Saved {
+  claim before Decision.restore(_, _, revision, reason, _, _) {
+    revision == restoration.revision and reason == restoration.reason
+  }
+
+  // It changes just the mark that was named, and from that mark's own history.
+  claim decisions.update.calls.size <= 1
+  claim before decisions.update(_, _, changed, _, given) {
+    changed == id
+      and any steps.last_signings(_, mark_id) returned found { mark_id == id and found == given }
+  }
+
   history = steps.last_signings(edit tx, id)
   terms = if history.first() is some(last) {
     find_terms(edit tx, last.mark.entry.event_id)
@@ -134,9 +145,9 @@ fn restore(official: Official, edit tx: Tx, id: Int, restoration: Restoration) -
     none
   }
 
-  decisions.update(edit tx, official, id, (decision, signer) => {
-    decision.restore(signer, restoration.revision, restoration.reason, history, terms)
-  })
+  decisions.update(edit tx, official, id, (decision, signer, signings) => {
+    decision.restore(signer, restoration.revision, restoration.reason, signings, terms)
+  }, history)
 
   saved(id)
 }

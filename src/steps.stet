@@ -67,8 +67,11 @@ pub fn record(edit tx: Tx, mark_id: Int, change: Step) {
   tx.insert(access.steps_to_add(), Recorded { step, mark_id, event, change })
 }
 
-// Returns the last two steps at which a mark was signed, newest first. A revision has no more.
-pub fn last_signings(edit tx: Tx, mark_id: Int) -> List<Step> {
+// The last two steps at which a mark was signed, newest first. A revision has no more.
+pub type Signings = List<Step>
+  where it.size <= 2 and it.all(step => step.action is :entered | :countersigned | :corrected)
+
+pub fn last_signings(edit tx: Tx, mark_id: Int) -> Signings {
   tx.all<Step>("""
     select * from {access.steps()}
     where mark_id = {mark_id} and action in ('entered', 'countersigned', 'corrected')
