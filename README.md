@@ -27,17 +27,36 @@ In a second shell, take one mark from the track to the list:
     call $rita /marks/1/countersign '{"revision": 1}'
     curl -s 127.0.0.1:8080/certified.csv -H "Authorization: Bearer $rita"
 
+## Bringing back a withdrawn mark
+A referee can undo a withdrawal, by naming the revision that was withdrawn and saying why:
+
+    call $rita /marks/1/withdraw '{"revision": 1, "reason": "False start"}'
+    call $rita /marks/1/restore '{"revision": 1, "reason": "Appeal upheld"}'
+
+The mark comes back as it stood, with its id, revision, values and signatures, even if a signer has been disabled since. A certified mark is certified again, with the same row in `certified.csv`, and a pending one is pending. The history gains a `restored` step. If the performance was entered again in the meantime, withdraw that entry, or it can be listed twice.
+
+It's a 404 for a mark that has no history, and otherwise a 409 for one that can't be restored:
+
+| `code` | Why |
+|-|-|
+| `not_withdrawn` | The mark isn't withdrawn |
+| `stale_revision` | Another revision was withdrawn |
+| `event_deleted` | Its event has been deleted. A new one of the same name doesn't count, so enter the mark again |
+| `offset_changed` | It's a hand time, and the offset at its distance has changed. Put the offset back if that was a mistake, or else enter the time again |
+
+This also works for a mark that an older version withdrew, if it has a history. Once this version has started on a database, an older one won't. Stop any that's still running, since it can't show a `restored` step.
+
 ## Keeping the clerk's list up to date
-Each entry, countersignature, correction and withdrawal is a numbered step. Once you've downloaded `certified.csv`:
+Each entry, countersignature, correction, withdrawal and restoration is a numbered step. Once you've downloaded `certified.csv`:
 
 1. Find the highest number in its `step` column, or take 0 if it has no rows. If that's 3, download `/history.csv?after=3`.
-2. Go through those steps in order. Where `list` is `added`, add the mark, with that row's values. Where it's `removed`, take the mark with that `mark_id` off your list, if it's there. Skip the rest.
+2. Go through those steps in order. Where `list` is `added`, add the mark, with that row's values, in place of any that you have with that `mark_id`. You may already have a restored mark, since its row keeps the `step` that certified it. Where it's `removed`, take the mark with that `mark_id` off your list, if it's there. Skip the rest.
 3. Next time, ask for the steps after the last one that you were given.
 
 That gives today's list, even while officials are working. `list` is only about the ordinary list, so download `?include_rejected=true` afresh to see today's rejections.
 
 ## If the meet began before history was kept
-At its first start, this version makes a step of each signature that stands, in order of signing. A mark above revision 1 begins with `corrected`, without a `reason` or `changed`. Anything earlier is unknown: the revisions that were replaced, whether they were rejected or on the list, and the marks that were withdrawn. So `was_rejected` doesn't cover those, and the clerk has to download the list once more before catching up.
+At its first start, this version makes a step of each signature that stands, in order of signing. A mark above revision 1 begins with `corrected`, without a `reason` or `changed`. Anything earlier is unknown: the revisions that were replaced, whether they were rejected or on the list, and the marks that were withdrawn, which can't be restored. So `was_rejected` doesn't cover those, and the clerk has to download the list once more before catching up.
 
 From then on an older version won't start on that database, and one that's still running can't change a mark.
 
@@ -56,7 +75,7 @@ No route can disable a referee, since a thief could use it first. Whoever runs t
 
    Before it answers anything, Rita is disabled, her sessions end on every copy of the server, and every unused invitation is cancelled. The settings can be left in place. If the name isn't a referee's, or no working referee would be left, the server says which and exits with 2, having disabled and cancelled nothing.
 2. As the new referee, check `GET /people` and invite people again, as for a tablet above.
-3. Look over the marks, the events and the offsets. Rita's signatures stay, and so does whatever a thief did. `GET /history.csv` shows what was done to the marks in her name. A mark that was withdrawn has to be entered again.
+3. Look over the marks, the events and the offsets. Rita's signatures stay, and so does whatever a thief did. `GET /history.csv` shows what was done to the marks in her name. Restore any mark that shouldn't have been withdrawn.
 4. Nobody can countersign a pending mark that Rita entered. Someone has to correct it, with the same values if they're right, and someone else then countersigns.
 
 ## Routes
@@ -77,7 +96,8 @@ A referee may do all that an official may, and an official all that a clerk may.
 | `GET /marks`, `GET /marks/:id` | official | filter the list by `event_id`, or by `status` (`pending` or `certified`) |
 | `POST /marks/:id/countersign` | official | the `revision` that the caller has read. If the first signer has been disabled, it takes a referee. If that signer was a referee, nobody can, until the mark is corrected |
 | `PUT /marks/:id` | official | that `revision`, a `reason` of 1 to 500 characters, and a whole new entry. The caller's signature replaces all earlier ones |
-| `POST /marks/:id/withdraw` | referee | that `revision`, and a `reason`. The mark is then only in the history |
+| `POST /marks/:id/withdraw` | referee | that `revision`, and a `reason`. The mark is then only in the history, until it's restored |
+| `POST /marks/:id/restore` | referee | the `revision` that was withdrawn, and a `reason`. Gives the mark, which is back as it stood |
 | `POST /events`, `DELETE /events/:id` | referee | `name`, `kind` (`sprint` or `jump`), `wind_limit_mps`, and a sprint's `distance_m` |
 | `PUT /offsets/:distance_m` | referee | the `seconds` to add to a hand time at that distance |
 | `POST /people` | referee | `name`, `role` (`official` or `clerk`). Gives a `code` to hand over |
@@ -86,7 +106,7 @@ A referee may do all that an official may, and an official all that a clerk may.
 A mark's `verdict` is `eligible`, `wind_assisted` or `wind_missing`, and its `official_mark` is the converted time or the distance. Wind is in metres per second, to one place, and a headwind is negative. A corrected mark has its current revision's `reason`, and `was_rejected` says whether an earlier revision was `wind_assisted` or `wind_missing`. Lists of marks, events, offsets and a mark's steps come in pages: pass a reply's `next` as `?after=`. Send an `Idempotency-Key` header with a mark, so that a retry doesn't enter it twice. `GET /healthz` tells a load balancer that the server is up, and doesn't check the database.
 
 A step has, where they apply:
-- its number as `step`, and `mark_id`, `action` (`entered`, `countersigned`, `corrected` or `withdrawn`), `by`, `at`, `reason` and `revision`
+- its number as `step`, and `mark_id`, `action` (`entered`, `countersigned`, `corrected`, `withdrawn` or `restored`), `by`, `at`, `reason` and `revision`
 - `changed`, for a correction: which of `event_id`, `athlete`, `seconds`, `timing`, `metres` and `wind_mps` differ from the revision before
 - `list`: `added` if it put the mark on the clerk's ordinary list, or `removed` if it took it off
 - that revision's values, as in the clerk's columns from `event` to `metres`.
@@ -96,12 +116,13 @@ A step has, where they apply:
 - A hand time becomes the first whole hundredth that isn't below the time plus the offset. It's never faster than the same automatic time, and a slower hand time never overtakes a faster one with the same offset. Without an offset it's refused.
 - Every mark that the program holds has the official mark that follows from its own time and offset, or for a jump from its own length. Only a hand time has an offset.
 - An entry or a correction is signed with the very values that the request held, and then has its maker's signature alone.
-- A countersignature is accepted exactly when it's for the current revision, from someone who hasn't signed it, and the decision lacks its second signature. If the first signer has been disabled, it also has to be a referee's, and if that signer was a referee, none is accepted. No other change certifies such a mark either. Finding out who is disabled, and what their role was, is only tested.
+- A countersignature is accepted exactly when it's for the current revision, from someone who hasn't signed it, and the decision lacks its second signature. If the first signer has been disabled, it also has to be a referee's, and if that signer was a referee, none is accepted. No other change certifies such a mark either, apart from restoring one that had both signatures already. Finding out who is disabled, and what their role was, is only tested.
 - A decision is shown as certified exactly when it has two different signers, and is shown with its own revision, entry, official mark and verdict.
 - A decision takes a correction exactly when that's for the current revision, and is a referee's if the decision is certified. A mark is removed only by a referee, who can always withdraw its current revision, and no other.
-- No change to a decision adds a signature other than its caller's, or alters the mark while someone else's signature stays on it. Only a referee's change alters a certified one.
+- A restoration is accepted exactly when it's a referee's, the mark is absent, it names the newest revision in the steps that were found, the event was found, and for a hand time so was the very offset that it was converted with. The mark then has that revision's values, and just the signatures that those steps give that revision, with their times. Finding the steps, the event and the offset is only tested.
+- No change but a restoration adds a signature other than its caller's, and none alters the mark while someone else's signature stays on it. Only a referee's change alters a certified decision, or restores one.
 - A change that makes a new revision never leaves the mark certified.
-- Each change to a decision hands exactly one step to be saved. That has the right action, caller, revision and values, and has a reason exactly if it's a correction or a withdrawal. A correction's `changed` is empty exactly when the entry is the same. Which fields it names, numbering the step and saving it are only tested.
+- Each change to a decision hands exactly one step to be saved. That has the right action, caller, revision and values, and has a reason exactly if it's a correction, a withdrawal or a restoration. A correction's `changed` is empty exactly when the entry is the same. Which fields it names, numbering the step and saving it are only tested.
 - That step says `added` exactly when the change gave the clerk's list the mark, and `removed` exactly when it took it off. A mark that's on the list never changes without a `removed`.
 - Of the marks that the database returns for the clerk's list, exactly those with two different signers and, unless rejections were asked for, a legal wind reading are written, once each and in order.
 - Each cell of a mark's row is handed to the CSV writer with that mark's own value. Its numbers read back exactly, and a missing reading is neither a number nor a blank. A step's row in `history.csv` has such cells from `event` to `metres`. Its other cells, and that every step is sent, are only tested.
@@ -117,13 +138,14 @@ The proofs stop at the database and at the libraries. They don't say which rows 
   - an official signs a mark twice, or a mark has a third signature
   - an offset changes while hand times rely on it
   - a step is altered or deleted
-  - a signature is added, or a mark is changed or deleted, without a step.
+  - a signature is added, or a mark is added, restored, changed or deleted, without a step of its own.
 - A mark's verdict and official mark are checked again whenever it or one of its steps is read. If one is wrong, the request fails, and the mark isn't shown.
 
 ## What's only tested
 - That a valid mark is saved and read back, that the list's query finds every mark, the list's headings and escaping, and what the replies say. Generated meets are compared with a plain model, and a meet of 1,000 marks on the built server with a list that's worked out separately.
 - That steps are numbered in order and without gaps, that a refusal or a retry adds none, and that a clerk who catches up gets today's list. Generated meets are compared with a plain model, and on two copies of the built server a clerk follows 1,000 marks that are changed from 24 connections.
 - Finding a mark's `reason`, `was_rejected` and certifying `step`, and making steps of an older meet's signatures.
+- That a restored mark and its row are just as they were before the withdrawal, and that no other mark changes. That includes retries, ten restorations at once, a race with a change to the offset or the event, and a fault at each step.
 - Officials acting at once, lost replies and crashes, on entries, signatures, corrections and the downloads, and a withdrawal that races a countersignature.
 - Who the caller is, which routes each role may use, how long sessions and invitations last, the limit on sessions, disabling, and that nobody else can tell where an official is signed in.
 - Ending other sessions. That includes a tablet that countersigns, uploads, changes the password or ends the phone's session at the same moment, one whose idle hour is just running out, and a fault at each step.
