@@ -72,6 +72,7 @@ pub type Signings = List<Step>
   where it.size <= 2 and it.all(step => step.action is :entered | :countersigned | :corrected)
 
 pub fn last_signings(edit tx: Tx, mark_id: Int) -> Signings {
+  // allow(slow-guard): it checks two rows at most.
   tx.all<Step>("""
     select * from {access.steps()}
     where mark_id = {mark_id} and action in ('entered', 'countersigned', 'corrected')
