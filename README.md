@@ -112,23 +112,38 @@ A step has, where they apply:
 - that revision's values, as in the clerk's columns from `event` to `metres`.
 
 ## What's proved
+Judging a mark:
 - A mark without a wind reading is never eligible. One with a reading is eligible exactly when that is at most the limit it's judged by.
 - A hand time becomes the first whole hundredth that isn't below the time plus the offset. It's never faster than the same automatic time, and a slower hand time never overtakes a faster one with the same offset. Without an offset it's refused.
-- Every mark that the program holds has the official mark that follows from its own time and offset, or for a jump from its own length. Only a hand time has an offset.
-- An entry or a correction is signed with the very values that the request held, and then has its maker's signature alone.
-- A countersignature is accepted exactly when it's for the current revision, from someone who hasn't signed it, and the decision lacks its second signature. If the first signer has been disabled, it also has to be a referee's, and if that signer was a referee, none is accepted. No other change certifies such a mark either, apart from restoring one that had both signatures already. Finding out who is disabled, and what their role was, is only tested.
-- A decision is shown as certified exactly when it has two different signers, and is shown with its own revision, entry, official mark and verdict.
-- A decision takes a correction exactly when that's for the current revision, and is a referee's if the decision is certified. A mark is removed only by a referee, who can always withdraw its current revision, and no other.
-- A restoration is accepted exactly when it's a referee's, the mark is absent, it names the newest revision in the steps that were found, the event was found, and for a hand time so was the very offset that it was converted with. The mark then has that revision's values, and just the signatures that those steps give that revision, with their times. Finding the steps, the event and the offset is only tested.
-- No change but a restoration adds a signature other than its caller's, and none alters the mark while someone else's signature stays on it. Only a referee's change alters a certified decision, or restores one.
-- A change that makes a new revision never leaves the mark certified.
-- Each change to a decision hands exactly one step to be saved. That has the right action, caller, revision and values, and has a reason exactly if it's a correction, a withdrawal or a restoration. A correction's `changed` is empty exactly when the entry is the same. Which fields it names, numbering the step and saving it are only tested.
-- That step says `added` exactly when the change gave the clerk's list the mark, and `removed` exactly when it took it off. A mark that's on the list never changes without a `removed`.
-- Of the marks that the database returns for the clerk's list, exactly those with two different signers and, unless rejections were asked for, a legal wind reading are written, once each and in order.
-- Each cell of a mark's row is handed to the CSV writer with that mark's own value. Its numbers read back exactly, and a missing reading is neither a number nor a blank. A step's row in `history.csv` has such cells from `event` to `metres`. Its other cells, and that every step is sent, are only tested.
-- A start disables a referee only if it has found another who is working, and goes on to cancel the invitations exactly when it has disabled one. The server doesn't listen if that step fails. That the step runs for the name in `DISABLE_REFEREE`, finding the referees, and what disabling and cancelling do are only tested.
+- A mark's `official_mark` always follows from its own time and offset, or for a jump from its own length. Only a hand time has an offset.
 
-The proofs stop at the database and at the libraries. They don't say which rows a query finds or a write saves, or that a request was read rightly and came from whom it claims. Where one says that something is accepted, that's by the decision's own rules, and it's only tested that the route lets it through. None is about signing in or sessions. A signer is an account, and no proof says that two accounts are two people.
+Signing and changing it:
+- An entry or a correction has the very values that were sent, and only its maker's signature. So a new revision is never certified until it's countersigned.
+- A countersignature is accepted exactly when it's for a pending mark's current revision, from someone who hasn't signed it. But if the first signer is a disabled official, only a referee's is accepted, and if they're a disabled referee, nobody's is.
+- Nobody adds another's signature, except by restoring a mark. A mark's values never change while someone else's signature stays on it.
+- A correction is accepted exactly when it's for the current revision and, if the mark is certified, it's a referee's. Nobody else can change a certified mark.
+- Only a referee removes a mark. They can always withdraw its current revision, and no other.
+- Only a referee restores a mark. That's accepted exactly when the mark is absent, the request names the revision that was found in its history, its event is still there, and a hand time's offset is unchanged. It comes back with that revision's values, and just the signatures that were found for it, with their times.
+
+Its history:
+- Each change makes exactly one step, with the right action, caller, revision and values. Corrections, withdrawals and restorations have a reason, and no other step does. A correction's `changed` is empty exactly when the entry is the same.
+- A step says `added` exactly when it put the mark on the clerk's ordinary list, and `removed` exactly when it took it off. A mark on that list never changes without a `removed`.
+
+Showing it:
+- A mark is shown as certified exactly when it has two different signers. It's shown with its own revision, entry, official mark and verdict.
+- Of the marks that the database returns, the clerk's list has exactly those with two different signers and, unless rejections were asked for, a legal wind reading. Each is there once, in order.
+- Each cell in that list has its mark's own value, as do the cells from `event` to `metres` in `history.csv`. Numbers read back exactly, and a missing reading is neither a number nor a blank. This is before the CSV is escaped, which puts a `'` before text that a spreadsheet would run or change, such as `=1+1` or `007`.
+
+Disabling a referee:
+- A start disables a referee only if it has found another who is working. It goes on to cancel the invitations exactly when it has disabled one. If any of that fails, the server doesn't listen.
+
+The proofs stop at the database and the libraries. So these are only tested, or checked as it runs:
+- **Finding and saving things.** That includes the mark that a request names, its event's limit and offset, its signers, and who is disabled and in what role. It also includes numbering the steps, and that the revision and signatures found for a restoration are the ones that were withdrawn.
+- **Requests.** That one is read rightly, comes from whom it claims, and is let through by its route to the rules above. No proof is about signing in or sessions.
+- **The rest of the history.** Which fields `changed` names, all that `GET /marks/:id/history` shows, the other cells of `history.csv`, such as `by` and `list`, and that every step is sent.
+- **The rest of disabling.** That it's done for the name in `DISABLE_REFEREE`, and what disabling and cancelling then do.
+
+A signer is an account, and nothing shows that two accounts are two people.
 
 ## What's checked as it runs
 - The database refuses a commit, from any program, in which:
@@ -139,6 +154,7 @@ The proofs stop at the database and at the libraries. They don't say which rows 
   - an offset changes while hand times rely on it
   - a step is altered or deleted
   - a signature is added, or a mark is added, restored, changed or deleted, without a step of its own.
+- It doesn't stop another program from deleting a signature, or changing who made it or which mark it's on. That can change the clerk's list without a step.
 - A mark's verdict and official mark are checked again whenever it or one of its steps is read. If one is wrong, the request fails, and the mark isn't shown.
 
 ## What's only tested
