@@ -22,3 +22,26 @@ Each of these was seen. README.md and NOTES.md didn't name the first four.
 6. **Should those whom a referee invited be shut out with that referee?** Rita's made-up official could still sign in after `DISABLE_REFEREE=rita`. Their withdrawn mark came back certified when the new referee restored it.
 7. **Should a restoration warn of a duplicate?** Ada's time was withdrawn, entered and countersigned again, and then restored. It was listed twice, and nothing said so.
 8. **Should `was_rejected` follow a performance that's entered again?** A jump without a reading was withdrawn, and entered again with a wind of 1.0. The new mark has `was_rejected` false, so its countersigner gets no warning.
+
+## 2027-01-07, a second review, at 1d977c0
+**No bug was found.** This one looked where the first didn't.
+
+### What was tried
+All of it was on the built server and Postgres, and some on the build from `stet release`.
+- README.md's example calls as written, first starts with missing or bad referee settings, and four copies starting at once on an empty database.
+- Repeated and misspelt JSON fields in entries and corrections, NULs and broken Unicode, odd `User-Agent`s, and people's names that differ only in case or in how an accent is encoded.
+- One `Idempotency-Key` from two officials, for two marks, on two copies at once, and after a new session or password.
+- A join racing a new invitation with another role, a sign-in racing a new password, and reading from another copy just after a session was ended.
+- Cutting 2,441 database connections at random, 35 of them at a commit's reply. Each of the 798 accepted marks had just its four steps, and no step's number was skipped. A copy that froze while holding the step counter held up another for about 3 s.
+- A `pg_dump` restored under another time zone, date style and client encoding, which gave the same two CSVs. The database refused `truncate`, deleting an offset in use, changing an event's limit or distance, and swapping a restored mark for another.
+- 200 callers at once, a mark with 7,002 steps and the longest names and reasons, and paging through its history, 1,201 marks, 700 offsets and 702 events. A 26 MB `history.csv` came whole to a slow reader, and was broken off 19 s after another reader's session was ended.
+
+### For the owner to decide
+Each of these was seen, and the numbers go on from the first review's. In 10 to 12 the program doesn't do quite what NOTES.md says, in a way that an owner could fairly accept.
+
+9. **Should README.md's set-up for HTTPS name `STET_BEHIND_PROXY`?** With only `HOSTS` set, as it says, everyone behind a proxy counts as one address. A stranger kept guessing Bo's password, with another `X-Forwarded-For` than Bo's. Bo's right password then got 429 three times out of three, while his tablet stayed signed in, so he couldn't have ended its session from a phone. With `STET_BEHIND_PROXY=https` he got in each time.
+10. **Is a day long enough for an `Idempotency-Key`?** With the stored key aged by 24 hours, Ann's retry entered her jump a second time. A tablet that's switched off overnight could do that. NOTES.md says that a retry adds no step, and gives no limit.
+11. **Does a session's last use have to be exact?** It's only noted about once a minute. Bo signed in 20 times, used the first session 2 s later, and signed in again. That ended the session that he had just used, and not the one unused for longest. With its stored times aged, another session ended 59 min 20 s after its last use.
+12. **Should a first start without `REFEREE_NAME` fail?** It logs that there are no accounts and then serves, though rule 9 says that the meet always has a referee. Nobody can sign in until it's started again with one.
+13. **Should `history.csv` refuse an `after` that's beyond the last step?** `?after=999999` gets 200 and no rows. So a clerk who mistypes the number, or uses another meet's, is told that nothing has changed.
+14. **Is an apostrophe inside a reason all right?** This goes with 3. A reason with the lines `Two things:`, `- wind` and `- name` has `'- wind` and `'- name` in `history.csv`, so taking off a cell's first apostrophe doesn't always give back what was sent.
