@@ -49,6 +49,11 @@ pub fn try_login(name: Str, password: Str) -> Reply {
   anonymous().post("/login", json.object().put("name", name).put("password", password).finish())
 }
 
+pub fn try_login_ending_others(name: Str, password: Str, end_others: Bool = true) -> Reply {
+  login = json.object().put("name", name).put("password", password)
+  anonymous().post("/login", login.put("end_others", end_others).finish())
+}
+
 // Each call begins another session, as on another device.
 pub fn signed_in(name: Str) -> TestClient {
   as_user(name).with_login(try_login(name, password_of(name)))

@@ -5,7 +5,7 @@ import server/two_worlds
 import ./scenes {
   add_jump, entry, joined, legal_jump, password_of, referee, signed_in, try_correct,
   try_countersign, try_end_others, try_login, try_new_password, try_restore, try_withdraw,
-  until_answered, with_server,
+  until_answered, with_server, invited, is_refused, try_disable, try_login_ending_others, with_meet,
 }
 
 with scenarios
@@ -236,5 +236,59 @@ test "when the tablet changes the password as the phone ends it, only one succee
     outcome = (replies[0].status(), replies[1].status(), has_changed)
     expect outcome is (401 | 403, 200, false) | (200 | 500, 401, true)
     expect is_signed_in(phone) != has_changed and not is_signed_in(tablet)
+  })
+}
+
+// ## Ending other sessions by signing in
+
+test "a phone signs in and ends a tablet that keeps ending the others" {
+  with_meet(meet => {
+    tablet = meet.ann
+    expect try_end_others(tablet).status() == 200
+    reply = try_login_ending_others("ann", password_of("ann"))
+    expect reply.status() == 200 and reply.int_at("ended") == 1
+    expect not reply.contains("invitations_cancelled")
+
+    expect try_end_others(tablet).status() == 401
+    expect tablet.with_login(reply).get("/sessions").int_at("items.size") == 1
+    expect is_signed_in(meet.bo)
+  })
+}
+
+test "a referee's sign-in ends sessions and cancels codes only if she asks, and is let in" {
+  with_meet(meet => {
+    code = invited(meet.rita, "dan")
+    expect try_login_ending_others("rita", "a wrong guess").status() == 401
+    plain = try_login_ending_others("rita", password_of("rita"), end_others: false)
+    expect not plain.contains("ended") and not plain.contains("invitations_cancelled")
+    older = [meet.rita, meet.rita.with_login(plain)]
+    expect older.all(client => is_signed_in(client))
+
+    reply = try_login_ending_others("rita", password_of("rita"))
+    expect (reply.int_at("ended"), reply.int_at("invitations_cancelled")) == (2, 1)
+    expect not older.any(client => is_signed_in(client))
+    expect is_refused(code)
+
+    expect try_disable(meet.rita.with_login(reply), "ann").status() == 204
+    expect try_login_ending_others("ann", password_of("ann")).status() == 403
+  })
+}
+
+test "a sign-in doesn't count the sessions that had run out" {
+  with_server(() => {
+    busy = joined("ann")
+    for _ in 0..24 {
+      wait(59m)
+      expect is_signed_in(busy)
+    }
+
+    _ = signed_in("ann")
+    wait(30m)  // The first is now over 24 hours old.
+    expect try_login_ending_others("ann", password_of("ann")).int_at("ended") == 1
+
+    wait(2m)
+    _ = signed_in("ann")
+    wait(59m)  // The one before it has now been idle for over an hour.
+    expect try_login_ending_others("ann", password_of("ann")).int_at("ended") == 1
   })
 }
