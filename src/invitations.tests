@@ -6,7 +6,7 @@ import server/test_db
 import ./scenes {
   add_referee, joined, try_disable, try_invite, until_answered, with_server, entry, invited,
   is_refused, legal_jump, password_of, person, referee, signed_in, try_end_others, try_join,
-  try_new_password, with_meet,
+  try_login_ending_others, try_new_password, with_meet,
 }
 
 with scenarios
@@ -55,12 +55,13 @@ test "codes are cancelled even if no session ends, and those who have joined sta
 
 // ## Cancelling while something else happens
 
-type Remedy = end_others | new_password
+type Remedy = end_others | new_password | sign_in
 
 fn Remedy.try_from(self, phone: TestClient) -> Reply {
   match self {
     :end_others => try_end_others(phone)
     :new_password => try_new_password(phone, password_of("rita"))
+    :sign_in => try_login_ending_others("rita", password_of("rita"))
   }
 }
 
@@ -92,7 +93,7 @@ test "a join that races the phone is refused, or complete before the phone is an
 
     expect (joining.status(), had_joined, has_dee_joined()) is (204, true, true)
       | (403, false, false)
-    if remedy == :end_others {
+    if remedy != :new_password {
       expect reply.int_at("invitations_cancelled") == if had_joined { 0 } else { 1 }
     }
   })
@@ -114,7 +115,7 @@ test "a code that the tablet makes just as it's shut out never works" {
     expect inviting.status() is 201 | 401
     was_made = inviting.status() == 201
     if was_made { expect is_refused(inviting.text_at("code")) }
-    if remedy == :end_others {
+    if remedy != :new_password {
       expect reply.int_at("invitations_cancelled") == if was_made { 1 } else { 0 }
     }
   })
@@ -145,6 +146,7 @@ type Step =
   | disable(invitee: Invitee)
   | end_others(by: Caller)
   | new_password(by: Caller, knows_old_one: Bool)
+  | sign_in(by: Caller, knows_password: Bool, end_others: Bool)
   | sign_out(by: Caller)
   | wait_four_days
 
@@ -193,6 +195,17 @@ fn Invitations.take_step(edit self, step: Step) {
       reply = try_new_password(signed_in(by.name), old_password, password_of(by.name))
       expect reply.status() == if knows_old_one { 200 } else { 403 }
       if knows_old_one and by is :rita | :ruth { @working = Map() }
+    }
+    :sign_in(by, knows_password, end_others) => {
+      password = if knows_password { password_of(by.name) } else { "a wrong guess" }
+      reply = try_login_ending_others(by.name, password, end_others)
+      expect reply.status() == if knows_password { 200 } else { 401 }
+      if knows_password and end_others and by is :rita | :ruth {
+        expect reply.int_at("invitations_cancelled") == @working.size
+        @working = Map()
+      } else {
+        expect not reply.contains("invitations_cancelled")
+      }
     }
     :sign_out(by) => expect signed_in(by.name).post("/logout", "").status() == 204
     :wait_four_days => {

@@ -1,11 +1,12 @@
 import keys
 import tasks
-import server/scenarios { TestClient, anonymous, kill, start, wait }
+import server/scenarios { Reply, TestClient, anonymous, kill, start, wait }
 import server/two_worlds
 import ./scenes {
   add_jump, entry, joined, legal_jump, password_of, referee, signed_in, try_correct,
   try_countersign, try_end_others, try_login, try_new_password, try_restore, try_withdraw,
   until_answered, with_server, invited, is_refused, try_disable, try_login_ending_others, with_meet,
+  try_invite,
 }
 
 with scenarios
@@ -290,5 +291,59 @@ test "a sign-in doesn't count the sessions that had run out" {
     _ = signed_in("ann")
     wait(59m)  // The one before it has now been idle for over an hour.
     expect try_login_ending_others("ann", password_of("ann")).int_at("ended") == 1
+  })
+}
+
+// Each way in which a tablet can change sessions, codes or marks without the password.
+type Mischief = end_others | guess_password | sign_out | invite | countersign
+
+fn Mischief.try_from(self, tablet: TestClient) -> Reply {
+  match self {
+    :end_others => try_end_others(tablet)
+    :guess_password => try_new_password(tablet, "a wrong guess")
+    :sign_out => tablet.post("/logout", "")
+    :invite => try_invite(tablet, "dee", "official")
+    :countersign => try_countersign(tablet, 1)
+  }
+}
+
+test "whoever signs in to end the others wins, whatever the tablet sends" {
+  set_time_limit(5m)
+  mischief = each(Mischief.all)
+  with_meet(meet => {
+    tablet = meet.rita
+    _ = meet.ann.post("/marks", entry(meet.jump, legal_jump))
+    (sent, (reply, shown)) = simulate(
+      only: [:slow],
+      () => tasks.all(
+        () => List.filled_by(3, _ => mischief.try_from(tablet)),
+        () => (
+          until_answered(() => try_login_ending_others("rita", password_of("rita"))),
+          until_answered(() => meet.ann.get("/marks/1")).body,
+        ),
+      ),
+    )
+
+    expect reply.status() == 200
+    expect tablet.with_login(reply).get("/sessions").int_at("items.size") == 1
+    expect not is_signed_in(tablet) and is_signed_in(meet.ann)
+    expect meet.ann.get("/marks/1").body == shown
+    for each in sent {
+      if each.end is :status(201) { expect is_refused(each.text_at("code")) }
+    }
+  })
+}
+
+test "of two who sign in at once to end the others, only one is left" {
+  set_time_limit(5m)
+  with_server(() => {
+    tablet = referee()
+    replies = simulate(
+      only: [],
+      () => tasks.map_index(2, _ => try_login_ending_others("rita", password_of("rita"))),
+    )
+
+    expect replies.count(reply => is_signed_in(tablet.with_login(reply))) == 1
+    expect not is_signed_in(tablet)
   })
 }
