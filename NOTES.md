@@ -19,6 +19,7 @@ None.
 13. An earlier signature in the history never counts toward certifying a later revision.
 14. Only a referee brings a mark back, and the history always says who did and why.
 15. Restoring one mark changes no other.
+16. If I sign in with my password and ask to end my other sessions, nothing that the tablet sends can keep it signed in or end my new session.
 
 ## Other rules that a user would notice
 - A time that is already a whole hundredth stays: 10.2 + 0.24 is 10.44, and 10.2 + 0.241 is 10.45.
@@ -50,6 +51,8 @@ None.
 - The list can be downloaded at any time, and has what's certified at that moment, in the order of events and then of entry.
 - A session ends after an hour without use, or 24 hours after signing in. Ending one leaves the signatures that it made.
 - If a tablet is saving a signature just as its session is ended, either that's refused, or it's saved before the phone gets its answer.
+- A sign-in with `end_others` counts as ending one's other sessions in all of these rules, and a refused one ends and cancels nothing. If the database fails partway, it can get a 500 with the others already ended and no token, and should be sent again.
+- Of two such sign-ins at the same moment, only one is left. But if one of that person's older sessions is writing just then, both may be, since both gave the password.
 - A person has at most 20 sessions. Signing in once more ends the one that has gone unused for longest, without notice.
 - An invitation lasts a week. Inviting someone again before they join replaces their code.
 - When a referee ends their other sessions or changes their password, every unused invitation is cancelled, whoever made it, and even if no session was ended. Signing out, a session running out, a refused password change and an official's or a clerk's request cancel none.

@@ -61,7 +61,7 @@ At its first start, this version makes a step of each signature that stands, in 
 From then on an older version won't start on that database, and one that's still running can't change a mark.
 
 ## If a referee leaves a tablet signed in
-1. From another device, call `POST /sessions/end-others`, or change the password. Either one cancels every unused invitation.
+1. From another device, sign in with `"end_others": true`, which nothing on the tablet can forestall, and which works for anyone's tablet. If you're already signed in there, you can also call `POST /sessions/end-others`, or change the password. Each of those cancels every unused invitation.
 2. Check `GET /people`, because whoever has already joined stays. A stranger may have joined under a real official's name, so ask each person with `has_joined` whether that was them. Disable any other account, and look over the marks that it signed.
 3. Invite again those who hadn't joined.
 
@@ -83,7 +83,7 @@ A referee may do all that an official may, and an official all that a clerk may.
 
 | Route | Who | What it takes, or does |
 |-|-|-|
-| `POST /login` | anyone | `name`, `password`. Gives a bearer `token` |
+| `POST /login` | anyone | `name`, `password`. Gives a bearer `token`. With `"end_others": true` it also does all that `POST /sessions/end-others` does, and gives its counts |
 | `POST /join` | anyone | an invitation's `code`, and a `password` |
 | `POST /logout`, `GET /sessions` | clerk | ends this session, or lists the caller's |
 | `POST /sessions/end-others` | clerk | ends all of the caller's other sessions, and counts them in `ended`. For a referee it also cancels every unused invitation, and `invitations_cancelled` counts the codes that worked until then |
@@ -139,7 +139,7 @@ Disabling a referee:
 
 The proofs stop at the database and the libraries. So these are only tested, or checked as it runs:
 - **Finding and saving things.** That includes the mark that a request names, its event's limit and offset, its signers, and who is disabled and in what role. It also includes numbering the steps, and that the revision and signatures found for a restoration are the ones that were withdrawn.
-- **Requests.** That one is read rightly, comes from whom it claims, and is let through by its route to the rules above. No proof is about signing in or sessions.
+- **Requests.** That one is read rightly, comes from whom it claims, and is let through by its route to the rules above. No proof is about who gets to sign in, or whether a session works.
 - **The rest of the history.** Which fields `changed` names, all that `GET /marks/:id/history` shows, the other cells of `history.csv`, such as `by` and `list`, and that every step is sent.
 - **The rest of disabling.** That it's done for the name in `DISABLE_REFEREE`, and what disabling and cancelling then do.
 
@@ -165,5 +165,6 @@ A signer is an account, and nothing shows that two accounts are two people.
 - Officials acting at once, lost replies and crashes, on entries, signatures, corrections and the downloads, and a withdrawal that races a countersignature.
 - Who the caller is, which routes each role may use, how long sessions and invitations last, the limit on sessions, disabling, and that nobody else can tell where an official is signed in.
 - Ending other sessions. That includes a tablet that countersigns, uploads, changes the password or ends the phone's session at the same moment, one whose idle hour is just running out, and a fault at each step.
+- Ending them by signing in, while the tablet ends sessions, guesses the password, signs out, invites or countersigns. On the built server, the tablet calls from six connections without a pause, on the same copy and on another.
 - Cancelling invitations. Generated sequences are compared with a plain model of which codes work, and a join, a new invitation or a fault is put in the middle of a cancellation.
 - Disabling a referee, and each start that must fail. That includes a fault at each step of the start. On the built server, a thief keeps inviting on one copy while another shuts them out, and two copies start at once to disable each other's referee.

@@ -10,8 +10,8 @@ limits src/main.stet
   only src/steps may use src/access.steps_to_add, src/access.step_counter
 
   // A decision has no one owner, so its group's key takes this opt-out. So do the statements on
-  // the library's tables of accounts and codes.
-  only src/decisions, src/invitations, src/referees may use db.unchecked
+  // the library's tables of accounts, codes and sessions.
+  only src/decisions, src/invitations, src/referees, src/sign_outs may use db.unchecked
 
   // This permission covers every account, even a referee's.
-  only src/referees may use members.allowed_by_app
+  only src/referees, src/sign_outs may use members.allowed_by_app

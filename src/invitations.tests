@@ -68,8 +68,8 @@ fn Remedy.try_from(self, phone: TestClient) -> Reply {
 fn Remedy.apply(self, phone: TestClient) -> Reply {
   reply = until_answered(() => @try_from(phone))
 
-  // The library gives 500 if it has saved a new password but can't begin a session.
-  expect (self, reply.status()) is (_, 200) | (:new_password, 500)
+  // It's a 500 if the change was saved, but the database stalled before there was a token to give.
+  expect (self, reply.status()) is (_, 200) | (:new_password | :sign_in, 500)
   reply
 }
 
@@ -93,7 +93,7 @@ test "a join that races the phone is refused, or complete before the phone is an
 
     expect (joining.status(), had_joined, has_dee_joined()) is (204, true, true)
       | (403, false, false)
-    if remedy != :new_password {
+    if remedy != :new_password and reply.status() == 200 {
       expect reply.int_at("invitations_cancelled") == if had_joined { 0 } else { 1 }
     }
   })
@@ -115,7 +115,7 @@ test "a code that the tablet makes just as it's shut out never works" {
     expect inviting.status() is 201 | 401
     was_made = inviting.status() == 201
     if was_made { expect is_refused(inviting.text_at("code")) }
-    if remedy != :new_password {
+    if remedy != :new_password and reply.status() == 200 {
       expect reply.int_at("invitations_cancelled") == if was_made { 1 } else { 0 }
     }
   })

@@ -22,6 +22,7 @@ import ./marks
 import ./people
 import ./referees
 import ./sessions
+import ./sign_outs
 
 // Only these functions write to the meet's tables, so no route can go round a decision's rules.
 claim never uses Db.write except [
@@ -30,6 +31,7 @@ claim never uses Db.write except [
   events.remove_event,
   events.set_offset,
   invitations.cancel_all,
+  sign_outs.end_all,
 ]
 
 // No other route may vouch for someone without their password, since it could then sign as them.
@@ -39,8 +41,9 @@ claim never uses auth.any_sign_in_as except [sessions.end_other_sessions]
 claim before http.serve { referees.disable_from_settings returned _ }
 
 fn add_routes(edit router: http.Router<Text>) {
-  // A route can only act on accounts below its caller's rank, so none can disable a referee.
-  claim never uses members.allowed_by_app
+  // A route can only act on accounts below its caller's rank, so none can disable a referee. A
+  // sign-in may also end its own account's sessions.
+  claim never uses members.allowed_by_app except [sign_outs.end_all]
 
   sessions.add_routes(edit router)
   people.add_routes(edit router)

@@ -12,6 +12,7 @@ import server/session_sql
 import server/verbs { Verbs }
 import ./access { Role, accounts }
 import ./invitations
+import ./sign_outs
 
 pub fn add_routes(edit router: http.Router<Text>) {
   router.with(members.slow, group => {
@@ -24,15 +25,39 @@ pub fn add_routes(edit router: http.Router<Text>) {
   router.write("POST /sessions/end-others", end_other_sessions)
 }
 
-data Credentials is Json { name: Text, password: Password }
-data Welcome is Json { id: Text, name: Text, role: Role }
+data Credentials is Json { name: Text, password: Password, end_others: Bool = false }
+
+data Welcome is Json {
+  id: Text,
+  name: Text,
+  role: Role,
+  ended: Int? = none,
+  invitations_cancelled: Int? = none,
+}
 
 // The library slows down a guesser, and adds the session's token to the reply.
 fn log_in(_: Anyone<NoLimit>, request: Request, given: Credentials) -> Response {
-  members.log_in(request, members.Login(given.name, given.password), accounts, (_, member) => {
-    welcome = Welcome { id: member.id, name: member.name, role: Role.all[member.role] }
+  login = members.Login(given.name, given.password)
+  reply = members.log_in(request, login, accounts, (tx, member) => {
+    var welcome = Welcome { id: member.id, name: member.name, role: Role.all[member.role] }
+    if given.end_others {
+      welcome.ended = sign_outs.end_all(edit tx, member)
+      welcome.invitations_cancelled = cancel_invitations_if_referee(edit tx, member.role)
+    }
+
     http.json(200, json.encode(welcome))
   })
+
+  if given.end_others {
+    wait_for_writes_of(given.name) catch e { fail e.as_partly_done() }
+  }
+
+  reply
+}
+
+fn wait_for_writes_of(name: Str) {
+  member = members_sql.by_name(name) else panic("an account is never removed or renamed")
+  db.transaction(tx => sign_outs.wait_for_writes(edit tx, member.id))
 }
 
 fn log_out(caller: SignedIn<Text>, request: Request) -> Response {
@@ -40,9 +65,9 @@ fn log_out(caller: SignedIn<Text>, request: Request) -> Response {
 }
 
 // Whoever had one of a referee's sessions may have kept a code, and it isn't known which. Returns
-// how many were cancelled, or none if the caller isn't a referee.
-fn cancel_invitations_if_referee(edit tx: Tx, caller: SignedIn<Text>) -> Int? {
-  if access.is_referee(caller) { invitations.cancel_all(edit tx) } else { none }
+// how many were cancelled, or none if `role` isn't a referee's.
+fn cancel_invitations_if_referee(edit tx: Tx, role: Int) -> Int? {
+  if role >= Int(Role.referee) { invitations.cancel_all(edit tx) } else { none }
 }
 
 data PasswordChange is Json { old_password: Password, password: Password }
@@ -50,7 +75,7 @@ data PasswordChange is Json { old_password: Password, password: Password }
 // Ends all of the caller's sessions, and replies with a new one's token.
 fn change_password(caller: SignedIn<Text>, request: Request, given: PasswordChange) -> Response {
   members.new_password(request, caller, given.old_password, given.password, accounts, (tx, _) => {
-    _ = cancel_invitations_if_referee(edit tx, caller)
+    _ = cancel_invitations_if_referee(edit tx, caller.role)
     http.json(200, json.object().finish())
   })
 }
@@ -69,11 +94,9 @@ fn end_other_sessions(caller: SignedIn<Text>, request: Request) -> Ended {
   ended = list_sessions(caller, request).items.count(each => not each.is_current)
   owner = as_verified(caller)
   db.transaction(tx => {
-    // This names no session. It's here to wait for the caller's writes that are under way, which
-    // `end_others` doesn't do, so that none of them lands after the reply.
-    members.end_session(edit tx, caller.id, "", accounts)
+    sign_outs.wait_for_writes(edit tx, caller.id)  // `end_others` doesn't.
     session_sql.end_others(edit tx, request, owner, accounts.sessions())
-    Ended { ended, invitations_cancelled: cancel_invitations_if_referee(edit tx, caller) }
+    Ended { ended, invitations_cancelled: cancel_invitations_if_referee(edit tx, caller.role) }
   })
 }
 
