@@ -3,7 +3,7 @@ import tasks
 import server/scenarios { Reply, TestClient, anonymous, start }
 import ./scenes {
   add_sprint, entry, joined, legal_jump, rows_of, steps_of, try_correct, try_countersign,
-  try_disable, try_offset, try_withdraw, until_answered, with_meet,
+  is_refused_as_beyond, try_disable, try_offset, try_withdraw, until_answered, with_meet,
 }
 
 with scenarios
@@ -209,7 +209,22 @@ test "`after` has to be a whole number, 0 or more" {
     _ = meet.ann.post("/marks", entry(meet.jump, legal_jump))
     expect meet.ann.get("/history.csv").header("content-type") == "text/csv; charset=utf-8"
     expect rows_of(meet.ann, "/history.csv?after=0", "step") == ["1"]
-    expect rows_of(meet.ann, "/history.csv?after={Int.max_value()}", "step").is_empty()
+  })
+}
+
+test "an `after` beyond the last step is refused, and gives that step's number" {
+  with_meet(meet => {
+    cleo = joined("cleo", "clerk")
+    expect rows_of(cleo, "/history.csv?after=0", "step").is_empty()
+    expect is_refused_as_beyond(cleo.get("/history.csv?after=1"), last: 0)
+
+    for _ in 0..2 { _ = meet.ann.post("/marks", entry(meet.jump, legal_jump)) }
+    _ = try_countersign(meet.bo, 1)
+    expect rows_of(cleo, "/history.csv?after=2", "step") == ["3"]
+    expect rows_of(cleo, "/history.csv?after=3", "step").is_empty()
+    for after in [4, 30, Int.max_value()] {
+      expect is_refused_as_beyond(cleo.get("/history.csv?after={after}"), last: 3)
+    }
   })
 }
 

@@ -188,3 +188,10 @@ pub fn rows_of(reader: TestClient, path: Str, names: Str) -> List<Text> {
   columns = names.words().map(name => rows[0].find(name) else panic("no column has that name"))
   rows[1..].map(cells => columns.map(at => cells[at]).join("|"))
 }
+
+// Says whether a request for the history was refused for an `after` above the step `last`.
+pub fn is_refused_as_beyond(reply: Reply, last: Int) -> Bool {
+  reply.status() == 400
+    and reply.text_at("field") == "after"
+    and reply.text_at("error").ends_with("the last step, which is {last}")
+}
