@@ -8,7 +8,7 @@ import server/scenarios { Reply, TestClient }
 import ./athletics { Wind }
 import ./scenes {
   add_referee, signed_in, add_jump, add_sprint, entry, joined, referee, try_correct,
-  try_countersign, try_offset, try_restore, try_withdraw, with_server,
+  is_refused_as_beyond, try_countersign, try_offset, try_restore, try_withdraw, with_server,
 }
 
 with scenarios
@@ -347,6 +347,17 @@ fn Meet.expect_history(self, clerk: TestClient) {
   expect rows == expected
 }
 
+// The clerk is given just the steps that follow one which exists, and is refused any other.
+fn Meet.expect_catching_up_from(self, clerk: TestClient, after: Int) {
+  path = "/history.csv?after={after}"
+  if after <= @history.size {
+    expect download(clerk, path).map(row => row["step"])
+      == @history[after..].map(row => row["step"])
+  } else {
+    expect is_refused_as_beyond(clerk.get(path), last: @history.size)
+  }
+}
+
 // Returns the cells that a row of the list and a step have in common.
 fn values_in(row: Facts) -> List<Text?> {
   "event athlete official_mark verdict wind_mps wind_limit_mps timing seconds offset_seconds metres".words()
@@ -374,6 +385,7 @@ test "the server agrees with a plain model" (
   pending: Attempt,
   withdrawn: Attempt,
   steps: Steps,
+  after: u8,
 ) {
   set_time_limit(5m)
   with_server(() => {
@@ -419,6 +431,10 @@ test "the server agrees with a plain model" (
     for list in lists { expect caught_up(clerk, list) == today }
 
     meet.expect_history(clerk)
+    for number in [Int(after), meet.history.size, meet.history.size + 1] {
+      meet.expect_catching_up_from(clerk, number)
+    }
+
     meet.expect_shown(clients[0])
     for include_rejected in [false, true] { meet.expect_listed(clerk, include_rejected) }
   })
