@@ -89,7 +89,7 @@ A referee may do all that an official may, and an official all that a clerk may.
 | `POST /sessions/end-others` | clerk | ends all of the caller's other sessions, and counts them in `ended`. For a referee it also cancels every unused invitation, and `invitations_cancelled` counts the codes that worked until then |
 | `POST /password` | clerk | `old_password`, `password`. Ends all their sessions, and gives a new `token`. For a referee it also cancels every unused invitation |
 | `GET /certified.csv` | clerk | the certified, eligible marks. `?include_rejected=true` adds certified rejections |
-| `GET /history.csv` | clerk | all of the meet's steps, in order. `?after=N` gives only those above N |
+| `GET /history.csv` | clerk | all of the meet's steps, in order. `?after=N` gives only those above N. An N above the last step gets a 400 with that step's number, or 0 if there's none |
 | `GET /marks/:id/history` | clerk | a mark's steps, oldest first, even if it was withdrawn |
 | `GET /events`, `GET /offsets` | official | the meet's set-up |
 | `POST /marks` | official | `event_id`, `athlete`, `wind_mps` if there's a reading, and either `metres`, or `seconds` and `timing` (`automatic` or `hand`). Signs it as the caller |

@@ -103,6 +103,10 @@ fn download(_: SignedIn<Text>, edit out: http.Stream, wanted: Wanted) {
   headings = Column.all.map(column => Heading { name: column.name, format: column.format })
   var sheet = mark_cells.new_sheet(before: headings)
   last = last_step()
+  if wanted.after > last {
+    fail error.with_field(error.bad_request("is above the last step, which is {last}"), "after")
+  }
+
   out.send_with(http.bytes(200, sheets.content_type, []).as_attachment("history.csv"), to => {
     to.add("\u{feff}{sheet.take_text()}")  // Excel needs this mark to show letters outside ASCII.
     for sent in wanted.after..last by steps_per_batch {
