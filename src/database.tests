@@ -7,7 +7,8 @@ import server/scenarios
 import server/test_db
 import ./scenes {
   add_jump, add_sprint, entry, hand_time, joined, legal_jump, referee, try_countersign, try_offset,
-  try_restore, try_withdraw, with_meet, with_server,
+  breaks_signature_rule, rows_of, steps_of, try_correct, try_restore, try_withdraw, with_meet,
+  with_server,
 }
 
 with scenarios
@@ -201,5 +202,38 @@ test "the database doesn't take an old withdrawal or restoration for another cha
         from step where step = 1
         """) fails error.Error { cause: :duplicate("step_mark_id_revision_action_key"), .. }
     }
+  })
+}
+
+// ## Signatures that are changed by hand
+
+test "the database refuses to move, alter or delete a signature without its mark's own step" {
+  with_meet(meet => {
+    (rita, cleo) = (meet.rita, joined("cleo", "clerk"))
+    for _ in 0..2 { _ = meet.ann.post("/marks", entry(meet.jump, legal_jump)) }
+    _ = try_countersign(meet.bo, 1)
+    downloads = ["/certified.csv", "/history.csv"]
+    before = downloads.map(path => cleo.get(path).body)
+    changes: List<sql.Statement> = [
+      "update signature set mark_id = 2 where capacity = 'countersigned'",
+      """
+        update signature set official_id = (select id from st_member where name = 'cleo')
+        where capacity = 'countersigned'
+        """,
+      "update signature set signed_at = signed_at + interval '1 second' where capacity = 'countersigned'",
+      "delete from signature where capacity = 'countersigned'",
+      "delete from signature where mark_id = 2",
+    ]
+    for change in changes { expect breaks_signature_rule(change) }
+    expect downloads.map(path => cleo.get(path).body) == before
+
+    _ = try_correct(rita, 1, 1, meet.jump, legal_jump)
+    _ = try_countersign(meet.bo, 1, 2)
+    _ = try_withdraw(rita, 1, 2)
+    _ = try_restore(rita, 1, 2)
+    expect steps_of(cleo, 1, "step action")[2..]
+      == ["4|corrected", "5|countersigned", "6|withdrawn", "7|restored"]
+    expect rows_of(cleo, "/certified.csv", "id entered_by countersigned_by") == ["1|rita|bo"]
+    expect breaks_signature_rule("delete from signature where capacity = 'countersigned'")
   })
 }

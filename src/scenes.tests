@@ -3,7 +3,8 @@
 import csv
 import json { Json }
 import keys { FakeKeys }
-import server/db { Schema }
+import sql
+import server/db { Db, Schema }
 import server/scenarios { Reply, TestClient, anonymous, as_user, start, wait }
 import server/test_db
 import ./athletics { WindLimit }
@@ -194,4 +195,12 @@ pub fn is_refused_as_beyond(reply: Reply, last: Int) -> Bool {
   reply.status() == 400
     and reply.text_at("field") == "after"
     and reply.text_at("error").ends_with("the last step, which is {last}")
+}
+
+// Makes a change by hand, and says whether one of the database's rules on signatures refused it.
+pub fn breaks_signature_rule(change: sql.Statement) -> Bool {
+  with db.Pool = db.new_pool(), Db = test_db.of_scene() {
+    outcome = ("{db.execute(change)} rows changed") catch e { "{e.reason}" }
+    outcome.starts_with("it broke the rule signature_")
+  }
 }
