@@ -7,8 +7,8 @@ import server/scenarios
 import server/test_db
 import ./scenes {
   add_jump, add_sprint, entry, hand_time, joined, legal_jump, referee, try_countersign, try_offset,
-  breaks_signature_rule, rows_of, steps_of, try_correct, try_restore, try_withdraw, with_meet,
-  with_server,
+  FreshMeet, breaks_signature_rule, rows_of, steps_of, try_correct, try_restore, try_withdraw,
+  with_meet, with_server,
 }
 
 with scenarios
@@ -235,5 +235,91 @@ test "the database refuses to move, alter or delete a signature without its mark
       == ["4|corrected", "5|countersigned", "6|withdrawn", "7|restored"]
     expect rows_of(cleo, "/certified.csv", "id entered_by countersigned_by") == ["1|rita|bo"]
     expect breaks_signature_rule("delete from signature where capacity = 'countersigned'")
+  })
+}
+
+// Gives marks 1 to 7 each another kind of past, and leaves mark 8 withdrawn.
+fn enter_marks_of_each_past(meet: FreshMeet) {
+  for _ in 1..=8 { _ = meet.ann.post("/marks", entry(meet.jump, legal_jump)) }
+  for id in [2, 4, 7] { expect try_countersign(meet.bo, id).status() == 200 }
+  for (by, id) in [(meet.ann, 3), (meet.rita, 4), (meet.bo, 5), (meet.bo, 6), (meet.bo, 8)] {
+    expect try_correct(by, id, 1, meet.jump, legal_jump).status() == 200
+  }
+
+  expect try_countersign(meet.ann, 5, 2).status() == 200
+  for (id, revision) in [(6, 2), (7, 1), (8, 2)] {
+    expect try_withdraw(meet.rita, id, revision).status() == 204
+    if id != 8 { expect try_restore(meet.rita, id, revision).status() == 200 }
+  }
+}
+
+fn changes_to_signature(id: Int, capacity: Str) -> List<sql.Statement> {
+  var changes: List<sql.Statement> = [
+    "delete from signature where mark_id = {id} and capacity = {capacity}",
+    "delete from signature where mark_id = {id}",
+    "update signature set signed_at = '2027-01-01Z' where mark_id = {id} and capacity = {capacity}",
+    "update signature set capacity = {capacity} where mark_id = {id}",
+    """
+      with unsigned as (delete from signature where mark_id = {id})
+      update mark set id = 8, revision = 2 where id = {id}
+      """,
+  ]
+  for name in ["ann", "bo", "rita"] {
+    changes.push("""
+      update signature set official_id = (select id from st_member where name = {name})
+      where mark_id = {id} and capacity = {capacity}
+      """)
+  }
+
+  for other in 1..=8 {
+    changes.push(
+      "update signature set mark_id = {other} where mark_id = {id} and capacity = {capacity}"
+    )
+  }
+
+  changes
+}
+
+fn signatures() -> List<List<Text?>> { test_db.rows("select * from signature order by 1, 2") }
+
+test "no statement changes a signature without a step, whatever its mark's past" {
+  with_meet(meet => {
+    enter_marks_of_each_past(meet)
+    var changes: List<sql.Statement> = ["truncate signature", "truncate mark cascade"]
+    for id in 1..=7 {
+      for capacity in ["entered", "countersigned"] { changes += changes_to_signature(id, capacity) }
+    }
+
+    before = signatures()
+    with db.Pool = db.new_pool(), Db = test_db.of_scene() {
+      for change in changes {
+        _ = db.execute(change) catch _ { 0 }
+        expect signatures() == before
+      }
+    }
+  })
+}
+
+// Withdraws mark 2 with its step, and deletes the signatures of the marks in `unsigned`.
+fn withdrawal_by_hand(unsigned: [Int]) -> sql.Statement {
+  """
+    with unsigned as (delete from signature where mark_id = any({unsigned})),
+      gone as (delete from mark where id = 2)
+    insert into step (
+      step, mark_id, action, official_id, at, revision, event_id, event, athlete, wind_limit_mps,
+      official_mark, verdict)
+    select 99, mark_id, 'withdrawn', official_id, at, revision, event_id, event, athlete,
+      wind_limit_mps, official_mark, verdict
+    from step where step = 2
+    """
+}
+
+test "one mark's step doesn't cover another's signatures" {
+  with_meet(meet => {
+    enter_marks_of_each_past(meet)
+    for other in [1, 3, 4, 5, 6, 7] { expect breaks_signature_rule(withdrawal_by_hand([2, other])) }
+    with db.Pool = db.new_pool(), Db = test_db.of_scene() {
+      expect db.execute(withdrawal_by_hand([2])) == 1
+    }
   })
 }

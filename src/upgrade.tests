@@ -7,7 +7,8 @@ import server/test_db
 import ./database
 import ./main
 import ./scenes {
-  joined, legal_jump, referee, steps_of, try_correct, try_countersign, try_restore, try_withdraw,
+  breaks_signature_rule, joined, legal_jump, referee, steps_of, try_correct, try_countersign,
+  try_restore, try_withdraw,
 }
 
 with scenarios
@@ -15,6 +16,7 @@ with Keys, keys.KeyChecks = scenes.fake_keys()
 
 const steps_before_history = 15
 const steps_before_restoring = 22
+const steps_before_guarding_signatures = 28
 
 // Ann and Bo are only invited, so that a scene can invite them again and sign in as them.
 const old_set_up: Sql = """
@@ -132,5 +134,41 @@ test "a mark that was withdrawn when that was final can be restored" {
         .map(name => restored.text_at(name))
       == ["ann", "2027-03-01T08:00:00.000Z", "bo", "2027-03-01T08:01:00.000Z"]
     expect steps_of(rita, 1, "step action list")[3] == "4|restored|added"
+  })
+}
+
+test "the signatures of a meet that's under way are guarded too" {
+  with_old_meet(two_jumps, () => {
+    expect breaks_signature_rule("delete from signature where capacity = 'countersigned'")
+    expect breaks_signature_rule("delete from signature where mark_id = 2")
+    expect breaks_signature_rule("update signature set signed_at = now() where mark_id = 2")
+  })
+}
+
+// Ann entered two jumps, and Bo countersigned the first. His signature was then moved by hand.
+const moved_signature: Sql = """
+  insert into step (
+    step, mark_id, action, official_id, at, revision, event_id, event, athlete, metres, wind_mps,
+    wind_limit_mps, official_mark, verdict)
+  select id, id, 'entered', 'm1', '2027-03-01 08:00Z', 1, 1, 'LJ', 'Ada', 7.50, 1.0, 2.0, 7.50, 'eligible'
+  from generate_series(1, 2) id;
+  insert into mark (revision, event_id, athlete, metres, wind_mps, wind_limit_mps, official_mark, verdict)
+  select 1, 1, 'Ada', 7.50, 1.0, 2.0, 7.50, 'eligible' from step;
+  insert into step (
+    step, mark_id, action, official_id, at, revision, list, event_id, event, athlete, metres,
+    wind_mps, wind_limit_mps, official_mark, verdict)
+  values (3, 1, 'countersigned', 'm2', '2027-03-01 08:01Z', 1, 'added', 1, 'LJ', 'Ada', 7.50, 1.0, 2.0, 7.50, 'eligible');
+  update step_counter set last_step = 3;
+  insert into signature select mark_id, official_id, action, at from step;
+  update signature set mark_id = 2 where capacity = 'countersigned'
+  """
+
+test "a meet whose signature was moved still starts, and its marks can be put right" {
+  with_old_meet(moved_signature, step_count: steps_before_guarding_signatures, scene: () => {
+    expect breaks_signature_rule("delete from signature where capacity = 'countersigned'")
+    for id in 1..=2 {
+      expect try_correct(referee(), id, 1, 1, legal_jump).text_at("status") == "pending"
+      expect try_countersign(joined("official {id}"), id, 2).text_at("status") == "certified"
+    }
   })
 }
