@@ -20,6 +20,7 @@ None.
 14. Only a referee brings a mark back, and the history always says who did and why.
 15. Restoring one mark changes no other.
 16. If I sign in with my password and ask to end my other sessions, nothing that the tablet sends can keep it signed in or end my new session.
+17. No signature changes or goes without a step.
 
 ## Other rules that a user would notice
 - A time that is already a whole hundredth stays: 10.2 + 0.24 is 10.44, and 10.2 + 0.241 is 10.45.
@@ -47,6 +48,7 @@ None.
 - A restored mark's row keeps its earlier `step`, so a clerk who catches up can be told to add a mark that they already have. An `added` replaces any row with that id.
 - `was_rejected` is true exactly when an earlier revision in the mark's own history was `wind_assisted` or `wind_missing`. It changes no verdict and bars no signature, and a mark that's withdrawn and entered again starts afresh.
 - In a meet that began before history was kept, each signature that stood became a step, in order of signing. A countersignature comes after its own entry, whatever the clocks said.
+- A signature that was changed by hand before the database guarded them isn't put back, and doesn't stop the server from starting. Correcting its mark and countersigning again puts the list and the history right.
 - An event can't be edited, and can be deleted only while it has no marks. To change an offset, first withdraw the hand times at its distance.
 - The list can be downloaded at any time, and has what's certified at that moment, in the order of events and then of entry.
 - A session ends after an hour without use, or 24 hours after signing in. Ending one leaves the signatures that it made.

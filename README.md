@@ -153,8 +153,8 @@ A signer is an account, and nothing shows that two accounts are two people.
   - an official signs a mark twice, or a mark has a third signature
   - an offset changes while hand times rely on it
   - a step is altered or deleted
-  - a signature is added, or a mark is added, restored, changed or deleted, without a step of its own.
-- It doesn't stop another program from deleting a signature, or changing who made it or which mark it's on. That can change the clerk's list without a step.
+  - a signature is added, or a mark is added, restored, changed or deleted, without a step of its own
+  - a signature is altered, moved or deleted, other than by its own mark's correction or withdrawal. The one exception is a stray signature that was put on a corrected, pending mark by hand before this rule, which can be taken off again.
 - A mark's verdict and official mark are checked again whenever it or one of its steps is read. If one is wrong, the request fails, and the mark isn't shown.
 
 ## What's only tested

@@ -243,5 +243,32 @@ pub Migrations is db.Schema {
         """,
     ),
     db_rules.drop("signature_has_its_step"),
+    // A correction leaves just its maker's signature, and a withdrawal leaves none. These two are
+    // about changes, and not about the stored rows, so a meet that's been tampered with still
+    // starts.
+    db_rules.on_update(
+      "signature_changes_with_its_step",
+      "signature",
+      """
+        new.mark_id = old.mark_id and new.capacity = 'entered' and (
+          select step.action = 'corrected' and step.official_id = new.official_id
+            and step.at = new.signed_at
+          from step where step.mark_id = old.mark_id order by step.step desc limit 1)
+        """,
+    ).ignorable(),
+    db_rules.on_delete(
+      "signature_goes_with_its_step",
+      "signature",
+      """
+        (select case step.action
+            when 'withdrawn' then not exists (select 1 from mark where mark.id = old.mark_id)
+            when 'corrected' then exists (
+              select 1 from signature kept join mark on mark.id = kept.mark_id
+              where kept.mark_id = old.mark_id and mark.revision = step.revision
+                and kept.official_id = step.official_id and kept.signed_at = step.at)
+            end
+          from step where step.mark_id = old.mark_id order by step.step desc limit 1)
+        """,
+    ).ignorable(),
   ]
 }
