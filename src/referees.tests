@@ -1,5 +1,10 @@
 import keys
+import sql
+import server/db { Schema }
 import server/scenarios { kill, run_command, start }
+import server/test_db
+import ./database
+import ./main
 import ./scenes {
   add_referee, entry, invited, is_refused, password_of, person, referee, signed_in, try_countersign,
   try_disable, try_end_others, try_invite, try_join, try_login, try_withdraw, with_meet,
@@ -130,5 +135,27 @@ test "a start that's cut short never leaves the referee disabled and her codes w
     simulate(() => add_referee("ruth", disabling: "rita"))
     expect rita.get("/people").status() == 401
     expect is_refused(code)
+  })
+}
+
+// ## A meet that has no working referee
+
+fn with_no_server(inserts: [Sql] = [], scene: fn()) {
+  test_db.run(main.main, database.Migrations.steps, autostart: false, inserts: inserts, scene)
+}
+
+fn expect_no_start_without_referee(settings: Str) {
+  ended = run_command(settings)
+  expect ended.exit_code == 2 and not ended.stderr.contains("listening")
+  expect ended.stderr.lines().any(line => line.contains("error: REFEREE_NAME"))
+}
+
+test "a first start needs a referee, and later ones don't" {
+  with_no_server(scene: () => {
+    for settings in ["", "REFEREE_NAME="] { expect_no_start_without_referee(settings) }
+    add_referee("rita")
+    expect referee().get("/people").status() == 200
+    start(["REFEREE_NAME=", "REFEREE_PASSWORD="])
+    expect referee().get("/people").status() == 200
   })
 }
