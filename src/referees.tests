@@ -159,3 +159,37 @@ test "a first start needs a referee, and later ones don't" {
     expect referee().get("/people").status() == 200
   })
 }
+
+// Rita was disabled by hand, and Ann is an official.
+const no_one_in_charge: Sql = """
+  insert into st_member (id, name, login_name, role, disabled, stamp)
+  values ('m1', 'rita', 'rita', 2, true, 'a hash'), ('m2', 'ann', 'ann', 1, false, 'a hash')
+  """
+
+test "no settings that add no referee start a meet that has none" {
+  has_accounts = each(false, true)
+  with_no_server(inserts: if has_accounts { [no_one_in_charge] } else { [] }, scene: () => {
+    var useless: List<Text> = [
+      "",
+      "REFEREE_PASSWORD=ruths-secret",
+      "REFEREE_NAME=ruth",
+      "REFEREE_NAME=ruth REFEREE_PASSWORD=x",
+      "REFEREE_NAME=' ' REFEREE_PASSWORD=ruths-secret",
+      "REFEREE_NAME=\u{200b} REFEREE_PASSWORD=ruths-secret",
+    ]
+    if has_accounts {
+      for name in ["rita", "ann"] {
+        useless.push("REFEREE_NAME={name} REFEREE_PASSWORD=ruths-secret")
+      }
+    }
+
+    for settings in useless {
+      for disabling in ["", "rita"] {
+        expect_no_start_without_referee("DISABLE_REFEREE={disabling} {settings}")
+      }
+    }
+
+    add_referee("ruth")
+    expect signed_in("ruth").get("/people").status() == 200
+  })
+}
