@@ -21,6 +21,7 @@ None.
 15. Restoring one mark changes no other.
 16. If I sign in with my password and ask to end my other sessions, nothing that the tablet sends can keep it signed in or end my new session.
 17. No signature changes or goes without a step.
+18. The server never answers for a meet that has no working referee.
 
 ## Other rules that a user would notice
 - A time that is already a whole hundredth stays: 10.2 + 0.24 is 10.44, and 10.2 + 0.241 is 10.45.
@@ -66,4 +67,5 @@ None.
 - No route disables a referee, since a thief could use it first. A start with `DISABLE_REFEREE` set to their name does, before the server answers anything. That ends their sessions on every copy of the server, and cancels every unused invitation.
 - That name is matched as at sign-in, and an empty one counts as unset. Naming a referee who is already disabled does nothing, and `REFEREE_NAME` never brings one back.
 - If that name isn't a referee's, or no working referee would be left, the server says which, disables and cancels nothing, and exits with a failure. A new referee in `REFEREE_NAME` is added first, and stays even then.
+- A start that finds no working referee and adds none names `REFEREE_NAME` and exits with 2, even if what's wrong is `REFEREE_PASSWORD`, which it then names too.
 - Each meet has its own database.

@@ -8,7 +8,7 @@ An HTTP service with which a track meet's officials decide which marks can stand
     export REFEREE_NAME=rita REFEREE_PASSWORD='choose a long secret'
     kit/bin/with-database tmp/main
 
-That serves http://127.0.0.1:8080 on a development database in data/. For a real meet, build with `stet release`, set `DATABASE_URL`, and serve it behind HTTPS with its names in `HOSTS`. `HOST` and `PORT` say where it listens. The referee's account is made at the first start, and starting with another name adds another referee.
+That serves http://127.0.0.1:8080 on a development database in data/. For a real meet, build with `stet release`, set `DATABASE_URL`, and serve it behind HTTPS with its names in `HOSTS`. `HOST` and `PORT` say where it listens. The referee's account is made at the first start, and starting with another name adds another referee. A start that finds no working referee, and adds none, exits with 2 without listening. Later starts don't need those two settings.
 
 In a second shell, take one mark from the track to the list:
 
@@ -134,7 +134,8 @@ Showing it:
 - Of the marks that the database returns, the clerk's list has exactly those with two different signers and, unless rejections were asked for, a legal wind reading. Each is there once, in order.
 - Each cell in that list has its mark's own value, as do the cells from `event` to `metres` in `history.csv`. Numbers read back exactly, and a missing reading is neither a number nor a blank. This is before the CSV is escaped, which puts a `'` before text that a spreadsheet would run or change, such as `=1+1` or `007`.
 
-Disabling a referee:
+Starting, and disabling a referee:
+- The server doesn't listen unless its search for working referees has found one. That search is only tested, and is made only at the start, so it doesn't notice a referee who is later disabled by hand in the database.
 - A start disables a referee only if it has found another who is working. It goes on to cancel the invitations exactly when it has disabled one. If any of that fails, the server doesn't listen.
 
 The proofs stop at the database and the libraries. So these are only tested, or checked as it runs:
@@ -167,4 +168,4 @@ A signer is an account, and nothing shows that two accounts are two people.
 - Ending other sessions. That includes a tablet that countersigns, uploads, changes the password or ends the phone's session at the same moment, one whose idle hour is just running out, and a fault at each step.
 - Ending them by signing in, while the tablet ends sessions, guesses the password, signs out, invites or countersigns. On the built server, the tablet calls from six connections without a pause, on the same copy and on another.
 - Cancelling invitations. Generated sequences are compared with a plain model of which codes work, and a join, a new invitation or a fault is put in the middle of a cancellation.
-- Disabling a referee, and each start that must fail. That includes a fault at each step of the start. On the built server, a thief keeps inviting on one copy while another shuts them out, and two copies start at once to disable each other's referee.
+- Disabling a referee, and each start that must fail, with its message and exit code. That includes a fault at each step of the start. On the built server, a thief keeps inviting on one copy while another shuts them out, and two copies start at once to disable each other's referee.

@@ -37,7 +37,8 @@ claim never uses Db.write except [
 // No other route may vouch for someone without their password, since it could then sign as them.
 claim never uses auth.any_sign_in_as except [sessions.end_other_sessions]
 
-// A referee who is to be disabled is out before anything is answered.
+// Nothing is answered until the meet has a working referee, and any who is to be disabled is out.
+claim before http.serve { referees.add_from_settings returned _ }
 claim before http.serve { referees.disable_from_settings returned _ }
 
 fn add_routes(edit router: http.Router<Text>) {
@@ -74,7 +75,7 @@ pub fn main() {
   opened.max_attempts = 100
   opened.migrate<database.Migrations>()
   with Db = opened {
-    members.add_admin_from_env("REFEREE_NAME", "REFEREE_PASSWORD", accounts, Int(Role.referee))
+    referees.add_from_settings()
     referees.disable_from_settings()
   }
 

@@ -1,10 +1,31 @@
-// Whoever runs the server can disable a referee. No route can, since a thief could use it first.
+// Whoever runs the server adds and disables referees. No route can, since a thief could use it.
 import settings
 import server/db { Tx }
 import server/members
 import server/members_sql
 import ./access { Role, accounts }
 import ./invitations
+
+// Adds the referee whom REFEREE_NAME names, if they're new, and fails unless the meet then has one.
+pub fn add_from_settings() {
+  claim if succeeds {
+    any working_referees returned working { not working.is_empty() }
+  }
+
+  role = Int(Role.referee)
+  members.add_admin_from_env("REFEREE_NAME", "REFEREE_PASSWORD", accounts, role) catch e {
+    // A bad setting only fails while there are no accounts. After that it's just logged.
+    if e.exit_code() != 2 { fail e }
+    fail settings.invalid("REFEREE_NAME", "the meet needs a referee, but {e}")
+  }
+
+  if db.snapshot(tx => working_referees(edit tx)).is_empty() {
+    fail settings.invalid(
+      "REFEREE_NAME",
+      "the meet has no working referee, so set this to a new name, with a REFEREE_PASSWORD",
+    )
+  }
+}
 
 // Disables the referee whom DISABLE_REFEREE names, unless that's been done already.
 pub fn disable_from_settings() {

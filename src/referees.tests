@@ -1,7 +1,7 @@
 import keys
 import sql
 import server/db { Schema }
-import server/scenarios { kill, run_command, start }
+import server/scenarios { anonymous, kill, run_command, start, wait_for }
 import server/test_db
 import ./database
 import ./main
@@ -150,12 +150,19 @@ fn expect_no_start_without_referee(settings: Str) {
   expect ended.stderr.lines().any(line => line.contains("error: REFEREE_NAME"))
 }
 
+// A scene that began with no server doesn't wait for one by itself.
+fn wait_until_serving() {
+  wait_for(1m, () => anonymous().get("/healthz").end is :status(200))
+}
+
 test "a first start needs a referee, and later ones don't" {
   with_no_server(scene: () => {
     for settings in ["", "REFEREE_NAME="] { expect_no_start_without_referee(settings) }
     add_referee("rita")
+    wait_until_serving()
     expect referee().get("/people").status() == 200
     start(["REFEREE_NAME=", "REFEREE_PASSWORD="])
+    wait_until_serving()
     expect referee().get("/people").status() == 200
   })
 }
@@ -190,6 +197,7 @@ test "no settings that add no referee start a meet that has none" {
     }
 
     add_referee("ruth")
+    wait_until_serving()
     expect signed_in("ruth").get("/people").status() == 200
   })
 }
