@@ -7,8 +7,8 @@ import server/test_db
 import ./database
 import ./main
 import ./scenes {
-  breaks_signature_rule, joined, legal_jump, referee, steps_of, try_correct, try_countersign,
-  try_restore, try_withdraw,
+  breaks_signature_rule, joined, legal_jump, referee, rows_of, steps_of, try_correct,
+  try_countersign, try_restore, try_withdraw,
 }
 
 with scenarios
@@ -169,6 +169,48 @@ test "a meet whose signature was moved still starts, and its marks can be put ri
     for id in 1..=2 {
       expect try_correct(referee(), id, 1, 1, legal_jump).text_at("status") == "pending"
       expect try_countersign(joined("official {id}"), id, 2).text_at("status") == "certified"
+    }
+  })
+}
+
+// Ann entered a jump and corrected it, when a name or a reason could be just U+200B.
+const invisible_jump: Sql = """
+  update event set name = chr(8203) where id = 1;
+  insert into step (
+    step, mark_id, action, official_id, at, revision, event_id, event, athlete, metres, wind_mps,
+    wind_limit_mps, official_mark, verdict)
+  values (1, 1, 'entered', 'm1', '2027-03-01 08:00Z', 1, 1, chr(8203), chr(8203), 7.50, 1.0, 2.0, 7.50, 'eligible');
+  insert into mark (revision, event_id, athlete, metres, wind_mps, wind_limit_mps, official_mark, verdict)
+  values (1, 1, chr(8203), 7.50, 1.0, 2.0, 7.50, 'eligible');
+  insert into step (
+    step, mark_id, action, official_id, at, reason, revision, changed, event_id, event, athlete,
+    metres, wind_mps, wind_limit_mps, official_mark, verdict)
+  values (
+    2, 1, 'corrected', 'm1', '2027-03-01 08:01Z', chr(8203), 2, array['metres'], 1, chr(8203),
+    chr(8203), 7.45, 1.0, 2.0, 7.45, 'eligible');
+  update mark set revision = 2, metres = 7.45, official_mark = 7.45;
+  insert into signature values (1, 'm1', 'entered', '2027-03-01 08:01Z');
+  update step_counter set last_step = 2
+  """
+
+test "a mark whose name and reason can't be seen is still read, signed, withdrawn and restored" {
+  with_old_meet(invisible_jump, step_count: steps_before_guarding_signatures, scene: () => {
+    (rita, unseen) = (referee(), "\u{200b}")
+    for field in ["event", "athlete", "reason"] {
+      expect rita.get("/marks/1").text_at(field) == unseen
+    }
+
+    expect steps_of(rita, 1, "athlete reason metres")
+      == ["{unseen}|-|7.50", "{unseen}|{unseen}|7.45"]
+    expect rita.get("/events").text_at("items.0.name") == unseen
+
+    expect try_countersign(joined("bo"), 1, 2).text_at("status") == "certified"
+    expect try_withdraw(rita, 1, 2, "Foul").status() == 204
+    expect try_restore(rita, 1, 2, "Appeal upheld").status() == 200
+    expect rows_of(rita, "/certified.csv", "id athlete") == ["1|{unseen}"]
+    expect rows_of(rita, "/history.csv", "step").size == 5
+    for capacity in ["entered", "countersigned"] {
+      expect breaks_signature_rule("delete from signature where capacity = {capacity}")
     }
   })
 }
