@@ -3,7 +3,8 @@ import json
 import keys
 import server/scenarios { Reply }
 import ./scenes {
-  FreshMeet, entry, legal_jump, rows_of, try_correct, try_invite, try_withdraw, with_meet,
+  FreshMeet, entry, legal_jump, rows_of, steps_of, try_correct, try_invite, try_restore,
+  try_withdraw, with_meet,
 }
 
 with scenarios
@@ -34,4 +35,64 @@ test "a name or a reason that can't be seen, or has a NUL, is refused by its fie
     expect blames(try_withdraw(meet.rita, 1, 1, "\u{1}"), "reason")
     expect rows_of(meet.ann, "/history.csv", "step") == ["1"]
   })
+}
+
+// ## Drawn text
+
+// These are written out from Unicode's lists, so they share no table with the server.
+table Kind  | characters: Str {
+  space     | " \t\n\u{85}\u{a0}\u{1680}\u{2003}\u{2028}\u{202f}\u{3000}"
+  control   | "\u{1}\u{8}\u{1b}\u{1f}\u{7f}\u{80}\u{9f}"
+  ignorable | "\u{ad}\u{34f}\u{115f}\u{180e}\u{200b}\u{202e}\u{2060}\u{3164}\u{fe0f}\u{feff}\u{e0fff}"
+  nul       | "\u{0}"
+  visible   | "A-é李🏁\u{301}\u{600}\u{2800}\u{e000}\u{fffd}"
+}
+
+data Piece { kind: Kind, position: u8 }
+type Pieces = List<Piece> where it.size <= 4
+
+fn Piece.text(self) -> Text {
+  characters = @kind.characters.char_list()
+  "{characters[Int(@position) % characters.size]}"
+}
+
+fn expect_judged_rightly(pieces: [Piece]) {
+  text = pieces.map(piece => piece.text()).join("")
+  is_legible =
+    pieces.any(piece => piece.kind == :visible) and not pieces.any(piece => piece.kind == :nul)
+  with_meet(meet => {
+    (rita, jump) = (meet.rita, meet.jump)
+    for _ in 1..=2 { _ = rita.post("/marks", entry(jump, legal_jump)) }
+    _ = try_withdraw(rita, 2)
+    replies = [
+      ("athlete", try_correct(rita, 1, 1, jump, legal_jump, athlete: text)),
+      ("reason", try_correct(rita, 1, if is_legible { 2 } else { 1 }, jump, legal_jump, text)),
+      ("reason", try_withdraw(rita, 1, if is_legible { 3 } else { 1 }, text)),
+      ("reason", try_restore(rita, 2, 1, text)),
+      ("athlete", rita.post("/marks", entry(jump, legal_jump, text))),
+      ("name", try_add_event(meet, text)),
+    ]
+    if is_legible {
+      for (_, reply) in replies { expect reply.status() < 300 }
+      expect steps_of(rita, 1, "athlete reason")[1..]
+        == ["{text}|A slip", "Ada|{text}", "Ada|{text}"]
+      expect steps_of(rita, 2, "reason")[2] == text and steps_of(rita, 3, "athlete") == [text]
+      expect rita.get("/events").text_at("items.1.name") == text
+    } else {
+      for (field, reply) in replies { expect blames(reply, field) }
+      expect blames(try_invite(rita, text, "official"), "name")
+      expect rows_of(rita, "/history.csv", "step").size == 3
+    }
+  })
+}
+
+test "each route takes just the text that has a visible character and no NUL, and keeps it" (
+  pieces: Pieces,
+) {
+  expect_judged_rightly(pieces)
+}
+
+test "a character by itself is taken just if it's visible" {
+  kind = each(Kind.all)
+  expect_judged_rightly([Piece { kind, position: u8(each(0..kind.characters.char_count())) }])
 }
