@@ -29,6 +29,8 @@ None.
 - An automatic time has no offset, and is rounded up to the hundredth too.
 - Times and offsets take up to three decimal places, a jump two and wind one. A value with more is refused, and never rounded.
 - A time is at most 24 hours, a jump 1,000 m, a sprint 10,000 m and an offset 0 to 60 s. A reading is within 99.9 m/s of calm, and a limit within 9.9. An athlete's or an event's name has up to 200 characters, and is kept exactly as it's sent, so "100 m" and "100 M" are two events.
+- A new name or reason needs a character that isn't white space, a control character or default ignorable in Unicode, and can't have a NUL. Otherwise it's a 400 that names the field. A person's name has a stricter rule, of up to 64 bytes with nothing invisible, and its `bad_name` names the field too.
+- A name or a reason that was saved before that rule is still shown, and its mark can be countersigned, withdrawn and restored. A correction is a new entry, so it has to give the athlete a name that can be seen.
 - A jump isn't timed, so one that's sent with `timing` is refused.
 - A rejected mark is kept and countersigned like any other. In the CSV a missing reading is `NWI`, since a spreadsheet takes a blank for 0.
 - The list has certified rejections only if the clerk asks for them, so that nobody takes a rejected mark for a record.
@@ -36,7 +38,7 @@ None.
 - An official who becomes the referee is trusted not to countersign their own earlier marks.
 - A performance that's entered twice isn't refused, since an athlete can match their own mark. If both entries are countersigned, it's listed twice, even if one was withdrawn before the other was entered and has since been restored.
 - Any official may correct a pending mark, as when its reading turns up. Only a referee may correct a certified one, which is then pending again.
-- A correction, a withdrawal or a restoration needs a reason of 1 to 500 characters, not all blank, which is kept exactly as it's sent. A withdrawal also names the revision that the referee has read, and a restoration the one that was withdrawn.
+- A correction, a withdrawal or a restoration needs a reason of 1 to 500 characters, which is kept exactly as it's sent. A withdrawal also names the revision that the referee has read, and a restoration the one that was withdrawn.
 - A withdrawn mark is left only in the history until it's restored, even if it was certified. No other mark ever gets its id.
 - A restored mark comes back as it stood, with its id, revision, values and signatures, and with its revision's `reason`, `was_rejected`, `certified_at` and `step`. Restoring isn't signing, so any referee may do it, and it can be withdrawn and restored any number of times.
 - A mark can't be restored once its event has been deleted, even if a new event has the same name. A hand time can't be restored while the offset at its distance isn't the one that it was converted with. Both get a 409, since judging it afresh would put its signatures on a mark that the signers didn't see.

@@ -103,7 +103,7 @@ A referee may do all that an official may, and an official all that a clerk may.
 | `POST /people` | referee | `name`, `role` (`official` or `clerk`). Gives a `code` to hand over |
 | `GET /people`, `POST /people/:id/disable` | referee | lists the accounts, or shuts out an official or a clerk |
 
-A mark's `verdict` is `eligible`, `wind_assisted` or `wind_missing`, and its `official_mark` is the converted time or the distance. Wind is in metres per second, to one place, and a headwind is negative. A corrected mark has its current revision's `reason`, and `was_rejected` says whether an earlier revision was `wind_assisted` or `wind_missing`. Lists of marks, events, offsets and a mark's steps come in pages: pass a reply's `next` as `?after=`. Send an `Idempotency-Key` header with a mark, so that a retry doesn't enter it twice. `GET /healthz` tells a load balancer that the server is up, and doesn't check the database.
+A mark's `verdict` is `eligible`, `wind_assisted` or `wind_missing`, and its `official_mark` is the converted time or the distance. Wind is in metres per second, to one place, and a headwind is negative. A name or a reason needs a visible character, and can't have a NUL. A corrected mark has its current revision's `reason`, and `was_rejected` says whether an earlier revision was `wind_assisted` or `wind_missing`. Lists of marks, events, offsets and a mark's steps come in pages: pass a reply's `next` as `?after=`. Send an `Idempotency-Key` header with a mark, so that a retry doesn't enter it twice. `GET /healthz` tells a load balancer that the server is up, and doesn't check the database.
 
 A step has, where they apply:
 - its number as `step`, and `mark_id`, `action` (`entered`, `countersigned`, `corrected`, `withdrawn` or `restored`), `by`, `at`, `reason` and `revision`
@@ -160,7 +160,8 @@ A signer is an account, and nothing shows that two accounts are two people.
 
 ## What's only tested
 - That a valid mark is saved and read back, that the list's query finds every mark, the list's headings and escaping, and what the replies say. Generated meets are compared with a plain model, and a meet of 1,000 marks on the built server with a list that's worked out separately.
-- That steps are numbered in order and without gaps, that a refusal or a retry adds none, and that a clerk who catches up gets today's list. Generated meets are compared with a plain model, and on two copies of the built server a clerk follows 1,000 marks that are changed from 24 connections.
+- That steps are numbered in order and without gaps, that a refusal or a retry adds none, that a clerk who catches up gets today's list, and that an `after` beyond the last step is refused. Generated meets are compared with a plain model, and on two copies of the built server a clerk follows 1,000 marks that are changed from 24 connections.
+- Which names and reasons are accepted, that they're kept exactly, and that older ones can still be read. Text is drawn from each kind of character, and sent to each route that takes it.
 - Finding a mark's `reason`, `was_rejected` and certifying `step`, and making steps of an older meet's signatures.
 - That a restored mark and its row are just as they were before the withdrawal, and that no other mark changes. That includes retries, ten restorations at once, a race with a change to the offset or the event, and a fault at each step.
 - Officials acting at once, lost replies and crashes, on entries, signatures, corrections and the downloads, and a withdrawal that races a countersignature.

@@ -2,7 +2,6 @@
 import error
 import json { Json }
 import sql { Row }
-import unicode
 import server/db { Page, Tx }
 import server/http { Created }
 import server/owned
@@ -10,6 +9,7 @@ import server/row_ids { Id }
 import server/verbs { Verbs }
 import ./access { Events, Official, Referee }
 import ./athletics { Discipline, Offset, WindLimit }
+import ./wording { Legible }
 
 pub fn add_routes(edit router: http.Router<Text>) {
   router.read("GET /events", list_events)
@@ -19,8 +19,7 @@ pub fn add_routes(edit router: http.Router<Text>) {
   router.change("PUT /offsets/:distance_m", set_offset)
 }
 
-type EventName = Text
-  where it.char_count() <= 200 and not unicode.trim(it).is_empty(), "must have 1 to 200 characters"
+type EventName = Legible where it.char_count() <= 200, "must have 1 to 200 characters"
 
 type Distance = Int where 1 <= it <= 10_000
 

@@ -7,7 +7,9 @@ import ./athletics {
   Discipline, Hundredths, Metres, Offset, Seconds, Timing, Verdict, WindLimit, WindReading,
   is_rounded_up,
 }
+import ./wording { Legible, is_legible }
 
+// A saved mark is read with this too, so it's `judge` that holds a new one's name to `Legible`.
 pub type Athlete = Text
   where it.char_count() <= 200 and not unicode.trim(it).is_empty(), "must have 1 to 200 characters"
 
@@ -55,7 +57,9 @@ spec fn is_complete(entry: Entry, terms: Terms) -> Bool {
 pub fn judge(entry: Entry, terms: Terms) -> Mark {
   // Wind is never a reason to refuse an entry: a mark without a reading is kept, as a rejection.
   claim succeeds
-    == (is_complete(entry, terms) and (entry.timing != :hand or terms.offset_seconds is not none))
+    == (is_legible(entry.athlete)
+      and is_complete(entry, terms)
+      and (entry.timing != :hand or terms.offset_seconds is not none))
   claim if succeeds {
     result.entry == entry and result.wind_limit_mps == terms.wind_limit_mps
   }
@@ -72,6 +76,11 @@ pub fn judge(entry: Entry, terms: Terms) -> Mark {
 
   claim if succeeds and entry.metres is some(metres) { result.official_mark == metres }
 
+  _ = error.check_field(
+    "athlete",
+    Legible.of(entry.athlete),
+    "must have a visible character, and no NUL",
+  )
   (official_mark, offset_seconds) = convert(entry, terms)
   Mark {
     entry,

@@ -1,5 +1,6 @@
 // The referee invites officials and the clerk, and each chooses their own password. A referee who
 // knew an official's password could sign a decision twice.
+import error
 import json { Json }
 import server/account { Password }
 import server/auth
@@ -43,7 +44,18 @@ data Invitee is Json { name: Text, role: InvitedRole }
 // Replies with a code, which the referee hands over in person.
 fn invite(referee: Referee, edit tx: Tx, invitee: Invitee) -> Response {
   (code, permission) = (auth.new_token(), members.as_staff(referee))
-  member = password_reset.invite_by_hand(edit tx, invitee.name, code, permission, accounts)
+  member = password_reset.invite_by_hand(
+    edit tx,
+    invitee.name,
+    code,
+    permission,
+    accounts,
+  ) catch e {
+    // The library has its own, stricter rule for a person's name, but doesn't say which field broke
+    // it.
+    fail if e.client_code() == "bad_name" { error.with_field(e, "name") } else { e }
+  }
+
   members.set_role(edit tx, member.id, Int(invitee.role), permission, accounts)
   http.json(201, json.object().put("id", member.id).finish()).with_token("code", code)
 }
