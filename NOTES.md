@@ -43,7 +43,7 @@ None.
 - A restored mark comes back as it stood, with its id, revision, values and signatures, and with its revision's `reason`, `was_rejected`, `certified_at` and `step`. Restoring isn't signing, so any referee may do it, and it can be withdrawn and restored any number of times.
 - A mark can't be restored once its event has been deleted, even if a new event has the same name. A hand time can't be restored while the offset at its distance isn't the one that it was converted with. Both get a 409, since judging it afresh would put its signatures on a mark that the signers didn't see.
 - A restored mark keeps the signatures of accounts that have been disabled since, as it would have if it had never been withdrawn. So a certified one is certified again, and a pending one has the same limits on who may countersign it.
-- Each entry, countersignature, correction, withdrawal and restoration is one step, even a correction that changes nothing. A refused request, or a retry with the same `Idempotency-Key`, adds none.
+- Each entry, countersignature, correction, withdrawal and restoration is one step, even a correction that changes nothing. A refused request, or a retry with the same `Idempotency-Key` within a day, adds none.
 - Steps are numbered from 1 across the meet, without gaps, in the order in which they took effect.
 - `history.csv` has the steps that there were when it was asked for. If the database fails partway through a long one, the connection is broken off, so that it doesn't look complete.
 - A step keeps its revision's values for good, and doesn't stand in the way of changing an offset or deleting an event.
@@ -59,6 +59,7 @@ None.
 - A sign-in with `end_others` counts as ending one's other sessions in all of these rules, and a refused one ends and cancels nothing. If the database fails partway, it can get a 500 with the others already ended and no token, and should be sent again.
 - Of two such sign-ins at the same moment, only one is left. But if one of that person's older sessions is writing just then, both may be, since both gave the password.
 - A person has at most 20 sessions. Signing in once more ends the one that has gone unused for longest, without notice.
+- A session's last use is noted only about once a minute. So its idle hour can end up to a minute early, and a 21st session can end one that was used in the last minute.
 - An invitation lasts a week. Inviting someone again before they join replaces their code.
 - When a referee ends their other sessions or changes their password, every unused invitation is cancelled, whoever made it, and even if no session was ended. Signing out, a session running out, a refused password change and an official's or a clerk's request cancel none.
 - A cancelled code is refused just as an unknown one is. The person stays listed as not joined, and can be invited again under the same name. Those who have joined stay.

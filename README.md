@@ -8,7 +8,11 @@ An HTTP service with which a track meet's officials decide which marks can stand
     export REFEREE_NAME=rita REFEREE_PASSWORD='choose a long secret'
     kit/bin/with-database tmp/main
 
-That serves http://127.0.0.1:8080 on a development database in data/. For a real meet, build with `stet release`, set `DATABASE_URL`, and serve it behind HTTPS with its names in `HOSTS`. `HOST` and `PORT` say where it listens. The referee's account is made at the first start, and starting with another name adds another referee. A start that finds no working referee, and adds none, exits with 2 without listening. Later starts don't need those two settings.
+That serves http://127.0.0.1:8080 on a development database in data/. For a real meet, build with `stet release`, set `DATABASE_URL`, and serve it behind HTTPS with its names in `HOSTS` and `STET_BEHIND_PROXY=https`. `HOST` and `PORT` say where it listens.
+
+Without `STET_BEHIND_PROXY`, everyone behind the proxy counts as one address. A stranger who keeps guessing Rita's password can then get her right one refused with 429. A guesser at her own address can still do that, even with it set.
+
+The referee's account is made at the first start, and starting with another name adds another referee. A start that finds no working referee, and adds none, exits with 2 without listening. Later starts don't need `REFEREE_NAME` or `REFEREE_PASSWORD`.
 
 In a second shell, take one mark from the track to the list:
 
@@ -54,6 +58,8 @@ Each entry, countersignature, correction, withdrawal and restoration is a number
 3. Next time, ask for the steps after the last one that you were given.
 
 That gives today's list, even while officials are working. `list` is only about the ordinary list, so download `?include_rejected=true` afresh to see today's rejections.
+
+In either CSV, text that a spreadsheet would run or change gets a `'` before it, as in `'=1+1` or `'007`. An apostrophe can also follow a line break inside a cell. A mark's own history, at `GET /marks/:id/history`, has the exact text.
 
 ## If the meet began before history was kept
 At its first start, this version makes a step of each signature that stands, in order of signing. A mark above revision 1 begins with `corrected`, without a `reason` or `changed`. Anything earlier is unknown: the revisions that were replaced, whether they were rejected or on the list, and the marks that were withdrawn, which can't be restored. So `was_rejected` doesn't cover those, and the clerk has to download the list once more before catching up.
@@ -103,7 +109,7 @@ A referee may do all that an official may, and an official all that a clerk may.
 | `POST /people` | referee | `name`, `role` (`official` or `clerk`). Gives a `code` to hand over |
 | `GET /people`, `POST /people/:id/disable` | referee | lists the accounts, or shuts out an official or a clerk |
 
-A mark's `verdict` is `eligible`, `wind_assisted` or `wind_missing`, and its `official_mark` is the converted time or the distance. Wind is in metres per second, to one place, and a headwind is negative. A name or a reason needs a visible character, and can't have a NUL. A corrected mark has its current revision's `reason`, and `was_rejected` says whether an earlier revision was `wind_assisted` or `wind_missing`. Lists of marks, events, offsets and a mark's steps come in pages: pass a reply's `next` as `?after=`. Send an `Idempotency-Key` header with a mark, so that a retry doesn't enter it twice. `GET /healthz` tells a load balancer that the server is up, and doesn't check the database.
+A mark's `verdict` is `eligible`, `wind_assisted` or `wind_missing`, and its `official_mark` is the converted time or the distance. Wind is in metres per second, to one place, and a headwind is negative. A name or a reason needs a visible character, and can't have a NUL. A corrected mark has its current revision's `reason`, and `was_rejected` says whether an earlier revision was `wind_assisted` or `wind_missing`. Lists of marks, events, offsets and a mark's steps come in pages: pass a reply's `next` as `?after=`. Send an `Idempotency-Key` header with a mark, so that a retry doesn't enter it twice. A key lasts a day, so look for the mark before retrying later than that. `GET /healthz` tells a load balancer that the server is up, and doesn't check the database.
 
 A step has, where they apply:
 - its number as `step`, and `mark_id`, `action` (`entered`, `countersigned`, `corrected`, `withdrawn` or `restored`), `by`, `at`, `reason` and `revision`
