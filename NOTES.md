@@ -1,7 +1,7 @@
 # Notes
 
 ## Open questions about the spec
-None.
+- Is it all right that rule 16 stops at the limit on guessing? A tablet that shares the phone's address can guess at `POST /login`, and so get the right password refused with 429 until the phone uses another network. The limit is kept, since it's what slows a guesser down.
 
 ## What must always hold
 1. A mark whose wind reading is missing is never eligible, and is never treated as calm.

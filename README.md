@@ -48,7 +48,7 @@ It's a 404 for a mark that has no history, and otherwise a 409 for one that can'
 | `event_deleted` | Its event has been deleted. A new one of the same name doesn't count, so enter the mark again |
 | `offset_changed` | It's a hand time, and the offset at its distance has changed. Put the offset back if that was a mistake, or else enter the time again |
 
-This also works for a mark that an older version withdrew, if it has a history. Once this version has started on a database, an older one won't. Stop any that's still running, since it can't show a `restored` step.
+This also works for a mark that an older version withdrew, if it has a history. Once this version has started on a database, one from before restoring won't. Stop any that's still running, since it can't show a `restored` step.
 
 ## Keeping the clerk's list up to date
 Each entry, countersignature, correction, withdrawal and restoration is a numbered step. Once you've downloaded `certified.csv`:
@@ -64,10 +64,10 @@ In either CSV, text that a spreadsheet would run or change gets a `'` before it,
 ## If the meet began before history was kept
 At its first start, this version makes a step of each signature that stands, in order of signing. A mark above revision 1 begins with `corrected`, without a `reason` or `changed`. Anything earlier is unknown: the revisions that were replaced, whether they were rejected or on the list, and the marks that were withdrawn, which can't be restored. So `was_rejected` doesn't cover those, and the clerk has to download the list once more before catching up.
 
-From then on an older version won't start on that database, and one that's still running can't change a mark.
+From then on a version without history won't start on that database, and one that's still running can't change a mark.
 
 ## If a referee leaves a tablet signed in
-1. From another device, sign in with `"end_others": true`, which nothing on the tablet can forestall, and which works for anyone's tablet. If you're already signed in there, you can also call `POST /sessions/end-others`, or change the password. Each of those cancels every unused invitation.
+1. From another device, sign in with `"end_others": true`. That wins even if a script on the tablet keeps ending the other sessions, and it works for anyone's tablet. If it gets a 429, someone at your address is guessing your password, so sign in from another network. If you're already signed in there, you can also call `POST /sessions/end-others`, or change the password. Each of those cancels every unused invitation.
 2. Check `GET /people`, because whoever has already joined stays. A stranger may have joined under a real official's name, so ask each person with `has_joined` whether that was them. Disable any other account, and look over the marks that it signed.
 3. Invite again those who hadn't joined.
 
