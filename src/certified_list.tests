@@ -1,7 +1,7 @@
 import keys
 import server/scenarios { TestClient, anonymous }
 import ./scenes {
-  add_jump, add_sprint, entry, joined, legal_jump, referee, try_correct, try_countersign,
+  add_jump, add_sprint, try_enter, joined, legal_jump, referee, try_correct, try_countersign,
   try_disable, try_offset, try_withdraw, with_server,
 }
 
@@ -21,16 +21,16 @@ test "the list has the marks that are both certified and eligible" {
     _ = try_offset(referee(), 100, "0.24")
     expect lines_for(cleo).is_empty()
 
-    for body in [
-      entry(jump, `"metres":7.52,"wind_mps":-0.4`),
-      entry(jump, `"metres":7.60`),
-      entry(jump, `"metres":7.70,"wind_mps":2.1`),
-      entry(sprint, `"seconds":10.201,"timing":"hand","wind_mps":2.0`),
+    for (event, fields) in [
+      (jump, `"metres":7.52,"wind_mps":-0.4`),
+      (jump, `"metres":7.60`),
+      (jump, `"metres":7.70,"wind_mps":2.1`),
+      (sprint, `"seconds":10.201,"timing":"hand","wind_mps":2.0`),
     ] {
-      _ = try_countersign(bo, ann.post("/marks", body).int_at("id"))
+      _ = try_countersign(bo, try_enter(ann, event, fields).int_at("id"))
     }
 
-    _ = ann.post("/marks", entry(jump, `"metres":7.80,"wind_mps":0`))  // Nobody countersigns this.
+    _ = try_enter(ann, jump, `"metres":7.80,"wind_mps":0`)  // Nobody countersigns this.
 
     eligible: List<Text> = [
       "4|100 m|Ada|10.45|eligible|2.0|2.0|hand|10.201|0.240||ann|bo|false|8",
@@ -49,7 +49,7 @@ test "the list has the marks that are both certified and eligible" {
 test "a mark leaves the list when it's corrected or withdrawn" {
   with_server(() => {
     (ann, rita, jump) = (joined("ann"), referee(), add_jump("Long jump"))
-    id = ann.post("/marks", entry(jump, `"metres":7.52,"wind_mps":0`)).int_at("id")
+    id = try_enter(ann, jump, `"metres":7.52,"wind_mps":0`).int_at("id")
     _ = try_countersign(rita, id)
     _ = try_correct(rita, id, 1, jump, `"metres":7.25,"wind_mps":0`)
     expect lines_for(rita).is_empty()
@@ -64,7 +64,7 @@ test "a mark leaves the list when it's corrected or withdrawn" {
 test "signatures stay on the list when their signers sign out or are disabled" {
   with_server(() => {
     (ann, bo, rita, jump) = (joined("ann"), joined("bo"), referee(), add_jump("Long jump"))
-    ids = List.filled_by(2, _ => ann.post("/marks", entry(jump, legal_jump)).int_at("id"))
+    ids = List.filled_by(2, _ => try_enter(ann, jump, legal_jump).int_at("id"))
     _ = try_countersign(bo, ids[0])
     certified: List<Text> = ["1|Long jump|Ada|7.52|eligible|1.0|2.0||||7.52|ann|bo|false|3"]
 
@@ -84,7 +84,7 @@ test "a download is whole or is refused, whatever fails" {
   set_time_limit(5m)
   with_server(() => {
     (ann, rita, jump) = (joined("ann"), referee(), add_jump("Long jump"))
-    _ = try_countersign(rita, ann.post("/marks", entry(jump, legal_jump)).int_at("id"))
+    _ = try_countersign(rita, try_enter(ann, jump, legal_jump).int_at("id"))
     whole = rita.get("/certified.csv").body
     reply = simulate(() => rita.get("/certified.csv"))
     if reply.end is :status(200) { expect reply.body == whole }
@@ -95,8 +95,8 @@ test "an athlete's name can't add a row or run as a formula" {
   with_server(() => {
     (ann, rita, jump) = (joined("ann"), referee(), add_jump("Long jump"))
     for athlete in ["=1+1", "Zoë \"Z\",\nNg"] {
-      body = entry(jump, `"metres":7.52,"wind_mps":0`, athlete)
-      _ = try_countersign(rita, ann.post("/marks", body).int_at("id"))
+      id = try_enter(ann, jump, `"metres":7.52,"wind_mps":0`, athlete).int_at("id")
+      _ = try_countersign(rita, id)
     }
 
     rows = csv.rows(rita.get("/certified.csv").body, ',')

@@ -6,9 +6,9 @@ import server/db { Db }
 import server/scenarios
 import server/test_db
 import ./scenes {
-  add_jump, add_sprint, entry, hand_time, joined, legal_jump, referee, try_countersign, try_offset,
-  FreshMeet, breaks_signature_rule, rows_of, steps_of, try_correct, try_restore, try_withdraw,
-  with_meet, with_server,
+  add_jump, add_sprint, try_enter, hand_time, joined, legal_jump, referee, try_countersign,
+  try_offset, FreshMeet, breaks_signature_rule, rows_of, steps_of, try_correct, try_restore,
+  try_withdraw, with_meet, with_server,
 }
 
 with scenarios
@@ -19,14 +19,14 @@ fn enter_one_of_each() {
   (rita, sprint, jump) = (referee(), add_sprint("100 m", 100), add_jump("Long jump"))
   _ = try_offset(rita, 100, "0.24")
   automatic_time = `"seconds":10.201,"timing":"automatic","wind_mps":1.0`
-  for body in [entry(sprint, hand_time), entry(sprint, automatic_time), entry(jump, legal_jump)] {
-    expect rita.post("/marks", body).status() == 201
+  for (event, fields) in [(sprint, hand_time), (sprint, automatic_time), (jump, legal_jump)] {
+    expect try_enter(rita, event, fields).status() == 201
   }
 }
 
 test "the database itself refuses a wrong verdict, and one official's two signatures" {
   with_server(() => {
-    _ = referee().post("/marks", entry(add_jump("Long jump"), `"metres":7.52`))
+    _ = try_enter(referee(), add_jump("Long jump"), `"metres":7.52`)
     with db.Pool = db.new_pool(), Db = test_db.of_scene() {
       expect db.execute("update mark set verdict = 'eligible'") fails error.Error {
         cause: :constraint("verdict_follows_wind"),
@@ -42,7 +42,7 @@ test "the database itself refuses a wrong verdict, and one official's two signat
 
 test "the database refuses a third signature" {
   with_server(() => {
-    id = joined("ann").post("/marks", entry(add_jump("Long jump"), legal_jump)).int_at("id")
+    id = try_enter(joined("ann"), add_jump("Long jump"), legal_jump).int_at("id")
     _ = try_countersign(joined("bo"), id)
     with db.Pool = db.new_pool(), Db = test_db.of_scene() {
       expect db.execute(
@@ -158,7 +158,7 @@ test "the database refuses to alter or lose a step, or to change a mark without 
 test "the database doesn't take an old withdrawal or restoration for another change's step" {
   with_meet(meet => {
     for id in 1..=2 {
-      _ = meet.ann.post("/marks", entry(meet.jump, legal_jump))
+      _ = try_enter(meet.ann, meet.jump, legal_jump)
       _ = try_withdraw(meet.rita, id)
       expect try_restore(meet.rita, id).status() == 200
     }
@@ -210,7 +210,7 @@ test "the database doesn't take an old withdrawal or restoration for another cha
 test "the database refuses to move, alter or delete a signature without its mark's own step" {
   with_meet(meet => {
     (rita, cleo) = (meet.rita, joined("cleo", "clerk"))
-    for _ in 0..2 { _ = meet.ann.post("/marks", entry(meet.jump, legal_jump)) }
+    for _ in 0..2 { _ = try_enter(meet.ann, meet.jump, legal_jump) }
     _ = try_countersign(meet.bo, 1)
     downloads = ["/certified.csv", "/history.csv"]
     before = downloads.map(path => cleo.get(path).body)
@@ -240,7 +240,7 @@ test "the database refuses to move, alter or delete a signature without its mark
 
 // Gives marks 1 to 7 each another kind of past, and leaves mark 8 withdrawn.
 fn enter_marks_of_each_past(meet: FreshMeet) {
-  for _ in 1..=8 { _ = meet.ann.post("/marks", entry(meet.jump, legal_jump)) }
+  for _ in 1..=8 { _ = try_enter(meet.ann, meet.jump, legal_jump) }
   for id in [2, 4, 7] { expect try_countersign(meet.bo, id).status() == 200 }
   for (by, id) in [(meet.ann, 3), (meet.rita, 4), (meet.bo, 5), (meet.bo, 6), (meet.bo, 8)] {
     expect try_correct(by, id, 1, meet.jump, legal_jump).status() == 200

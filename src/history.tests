@@ -2,7 +2,7 @@ import keys
 import tasks
 import server/scenarios { Reply, TestClient, anonymous, start }
 import ./scenes {
-  add_sprint, entry, joined, legal_jump, rows_of, steps_of, try_correct, try_countersign,
+  add_sprint, entry, try_enter, joined, legal_jump, rows_of, steps_of, try_correct, try_countersign,
   is_refused_as_beyond, try_disable, try_offset, try_withdraw, until_answered, with_meet,
 }
 
@@ -11,7 +11,7 @@ with Keys, keys.KeyChecks = scenes.fake_keys()
 
 test "steps are numbered across the meet, and a mark's come in pages, oldest first" {
   with_meet(meet => {
-    for _ in 0..2 { _ = meet.ann.post("/marks", entry(meet.jump, legal_jump)) }
+    for _ in 0..2 { _ = try_enter(meet.ann, meet.jump, legal_jump) }
     _ = try_correct(meet.bo, 1, 1, meet.jump, `"metres":7.25,"wind_mps":1.0`)
     signed = try_countersign(meet.ann, 1, 2)
     _ = try_withdraw(meet.rita, 1, 2)
@@ -41,12 +41,12 @@ test "steps keep their values when the offset changes and the event is deleted" 
     sprint = add_sprint("100 m", 100)
     _ = try_offset(meet.rita, 100, "0.24")
     windy_time = `"seconds":10.2,"timing":"hand","wind_mps":2.1`
-    id = meet.ann.post("/marks", entry(sprint, windy_time)).int_at("id")
+    id = try_enter(meet.ann, sprint, windy_time).int_at("id")
     expect try_withdraw(meet.rita, id).status() == 204
 
     expect try_offset(meet.rita, 100, "0.14").status() == 200
     expect meet.rita.delete("/events/{sprint}").status() == 204
-    again = meet.ann.post("/marks", entry(add_sprint("100 m", 100, 4.0), windy_time))
+    again = try_enter(meet.ann, add_sprint("100 m", 100, 4.0), windy_time)
     expect again.int_at("id") != id
     expect again.json_at("official_mark") == "10.34" and again.text_at("verdict") == "eligible"
 
@@ -66,7 +66,7 @@ test "a correction's step has its reason and what it changed, and a withdrawal's
   with_meet(meet => {
     sprint = add_sprint("100 m", 100)
     _ = try_offset(meet.rita, 100, "0.24")
-    _ = meet.ann.post("/marks", entry(meet.jump, legal_jump))
+    _ = try_enter(meet.ann, meet.jump, legal_jump)
     _ = try_correct(meet.ann, 1, 1, meet.jump, `"metres":7.520,"wind_mps":1`, " Checked ")
     _ = try_correct(meet.ann, 1, 2, sprint, `"seconds":10.2,"timing":"hand"`, "Wrong row", "Bea")
     _ = try_withdraw(meet.rita, 1, 3, "🏁".repeat(500))
@@ -82,7 +82,7 @@ test "a correction's step has its reason and what it changed, and a withdrawal's
 test "a refused request adds no step" {
   with_meet(meet => {
     (ann, rita) = (meet.ann, meet.rita)
-    _ = ann.post("/marks", entry(meet.jump, legal_jump))
+    _ = try_enter(ann, meet.jump, legal_jump)
     var unexplained: List<Reply> = [
       ann.put("/marks/1", entry(meet.jump, `"revision":1,` + legal_jump)),
       ann.put("/marks/1", entry(meet.jump, `"revision":1,"reason":null,` + legal_jump)),
@@ -113,7 +113,7 @@ test "a refused request adds no step" {
 test "a mark that's corrected, certified, corrected again and withdrawn leaves its whole story" {
   with_meet(meet => {
     (ann, bo, rita, cleo, jump) = (meet.ann, meet.bo, meet.rita, joined("cleo", "clerk"), meet.jump)
-    entered = ann.post("/marks", entry(jump, `"metres":7.50,"wind_mps":2.4`))
+    entered = try_enter(ann, jump, `"metres":7.50,"wind_mps":2.4`)
     expect entered.json_at("was_rejected") == "false"
     _ = try_correct(ann, 1, 1, jump, `"metres":7.50,"wind_mps":1.9`, "Misread the gauge")
     expect ["reason", "verdict", "was_rejected"].map(field => bo.get("/marks/1").json_at(field))
@@ -158,7 +158,7 @@ test "a mark that's corrected, certified, corrected again and withdrawn leaves i
 
 test "a rejected mark's steps don't touch the list" {
   with_meet(meet => {
-    _ = meet.ann.post("/marks", entry(meet.jump, `"metres":7.50`))
+    _ = try_enter(meet.ann, meet.jump, `"metres":7.50`)
     _ = try_countersign(meet.bo, 1)
     expect meet.bo.get("/certified.csv?include_rejected=true").body.ends_with(",false,2\r\n")
 
@@ -177,9 +177,7 @@ test "a retry adds no step, a reason can't run as a formula, and the history out
       meet.bo.with_header("idempotency-key", "b"),
       meet.rita.with_header("idempotency-key", "c"),
     )
-    for _ in 0..2 {
-      expect ann.post("/marks", entry(meet.jump, legal_jump)).status() == 201
-    }
+    for _ in 0..2 { expect try_enter(ann, meet.jump, legal_jump).status() == 201 }
 
     for _ in 0..2 {
       expect try_correct(bo, 1, 1, meet.jump, legal_jump, "=1+1").status() == 200
@@ -206,7 +204,7 @@ test "`after` has to be a whole number, 0 or more" {
       expect reply.status() == 400 and reply.text_at("field") == "after"
     }
 
-    _ = meet.ann.post("/marks", entry(meet.jump, legal_jump))
+    _ = try_enter(meet.ann, meet.jump, legal_jump)
     expect meet.ann.get("/history.csv").header("content-type") == "text/csv; charset=utf-8"
     expect rows_of(meet.ann, "/history.csv?after=0", "step") == ["1"]
   })
@@ -218,7 +216,7 @@ test "an `after` beyond the last step is refused, and gives that step's number" 
     expect rows_of(cleo, "/history.csv?after=0", "step").is_empty()
     expect is_refused_as_beyond(cleo.get("/history.csv?after=1"), last: 0)
 
-    for _ in 0..2 { _ = meet.ann.post("/marks", entry(meet.jump, legal_jump)) }
+    for _ in 0..2 { _ = try_enter(meet.ann, meet.jump, legal_jump) }
     _ = try_countersign(meet.bo, 1)
     expect rows_of(cleo, "/history.csv?after=2", "step") == ["3"]
     expect rows_of(cleo, "/history.csv?after=3", "step").is_empty()
@@ -232,7 +230,7 @@ test "an `after` beyond the last step is refused, and gives that step's number" 
 
 test "a withdrawal that races a countersignature takes off the list just what was put on it" {
   with_meet(meet => {
-    _ = meet.ann.post("/marks", entry(meet.jump, legal_jump))
+    _ = try_enter(meet.ann, meet.jump, legal_jump)
     statuses = simulate(only: [], () => tasks.map_index(2, i => {
       until_answered(() => if i == 0 {
         try_countersign(meet.bo, 1)
@@ -250,7 +248,7 @@ test "a withdrawal that races a countersignature takes off the list just what wa
 
 test "a clerk who downloads while two marks are certified misses neither" {
   with_meet(meet => {
-    for _ in 0..2 { _ = meet.ann.post("/marks", entry(meet.jump, legal_jump)) }
+    for _ in 0..2 { _ = try_enter(meet.ann, meet.jump, legal_jump) }
     replies = simulate(only: [], () => tasks.map_index(3, i => until_answered(() => match i {
       0 => try_countersign(meet.bo, 1)
       1 => try_countersign(meet.rita, 2)
@@ -269,7 +267,7 @@ test "a clerk who downloads while two marks are certified misses neither" {
 test "a download of the history is whole or is refused, whatever fails" {
   set_time_limit(5m)
   with_meet(meet => {
-    _ = meet.ann.post("/marks", entry(meet.jump, legal_jump))
+    _ = try_enter(meet.ann, meet.jump, legal_jump)
     whole = meet.ann.get("/history.csv").body
     reply = simulate(() => meet.ann.get("/history.csv"))
     if reply.end is :status(200) { expect reply.body == whole }

@@ -4,7 +4,7 @@ import tasks
 import server/scenarios { Reply, TestClient, move_clock }
 import server/test_db
 import ./scenes {
-  add_referee, joined, try_disable, try_invite, until_answered, with_server, entry, invited,
+  add_referee, joined, try_disable, try_invite, until_answered, with_server, try_enter, invited,
   is_refused, legal_jump, password_of, person, referee, signed_in, try_end_others, try_join,
   try_login_ending_others, try_new_password, with_meet,
 }
@@ -48,7 +48,7 @@ test "codes are cancelled even if no session ends, and those who have joined sta
     dee = signed_in("dee")
     expect try_end_others(meet.rita).body == `{"ended":0,"invitations_cancelled":1}`
     expect is_refused(unused)
-    expect dee.post("/marks", entry(meet.jump, legal_jump)).status() == 201
+    expect try_enter(dee, meet.jump, legal_jump).status() == 201
     expect try_end_others(meet.rita).body == `{"ended":0,"invitations_cancelled":0}`
   })
 }

@@ -3,8 +3,8 @@ import keys
 import server/access_test { Customer }
 import server/scenarios
 import ./scenes {
-  add_jump, add_sprint, entry, hand_time, legal_jump, joined, referee, try_correct, try_countersign,
-  steps_of, try_offset, try_withdraw, with_server,
+  add_jump, add_sprint, try_enter, hand_time, legal_jump, joined, referee, try_correct,
+  try_countersign, steps_of, try_offset, try_withdraw, with_server,
 }
 
 with scenarios
@@ -18,12 +18,12 @@ fn set_up_team(name: Str) -> Customer {
   jump = add_jump("{name} jump")
   sprint = add_sprint("{name} sprint", 100)
   _ = try_offset(rita, 100, "0.24")
-  id = rita.post("/marks", entry(sprint, hand_time, name)).int_at("id")
+  id = try_enter(rita, sprint, hand_time, name).int_at("id")
   _ = try_correct(rita, id, 1, sprint, hand_time)
   _ = try_countersign(official, id, 2)
-  pending = rita.post("/marks", entry(jump, legal_jump, name)).int_at("id")
+  pending = try_enter(rita, jump, legal_jump, name).int_at("id")
   _ = try_correct(rita, pending, 1, jump, legal_jump)
-  _ = try_withdraw(rita, rita.post("/marks", entry(jump, legal_jump, name)).int_at("id"))
+  _ = try_withdraw(rita, try_enter(rita, jump, legal_jump, name).int_at("id"))
   Customer {
     people: [rita, official, clerk],
     refused: [
@@ -47,7 +47,7 @@ test "a correction is saved whole or not at all, whatever fails" {
   set_time_limit(5m)
   with_server(() => {
     (ann, rita, jump) = (joined("ann"), referee(), add_jump("Long jump"))
-    id = ann.post("/marks", entry(jump, legal_jump)).int_at("id")
+    id = try_enter(ann, jump, legal_jump).int_at("id")
     _ = try_countersign(rita, id)
     reply = simulate(() => try_correct(rita, id, 1, jump, `"metres":8.52`))
 

@@ -3,7 +3,7 @@ import tasks
 import server/scenarios
 import server/test_db
 import ./scenes {
-  add_referee, with_meet, add_jump, add_sprint, entry, hand_time, legal_jump, joined, referee,
+  add_referee, with_meet, add_jump, add_sprint, try_enter, hand_time, legal_jump, joined, referee,
   signed_in, try_correct, try_countersign, try_disable, try_offset, try_withdraw, with_server,
 }
 
@@ -26,8 +26,7 @@ test "each mark is judged by its own event's limit" {
       (decathlon, "4.0", "eligible"),
       (decathlon, "4.1", "wind_assisted"),
     ] {
-      reply =
-        ann.post("/marks", entry(event, `"seconds":9.991,"timing":"automatic","wind_mps":` + wind))
+      reply = try_enter(ann, event, `"seconds":9.991,"timing":"automatic","wind_mps":` + wind)
       expect reply.status() == 201 and reply.text_at("verdict") == verdict
       expect reply.json_at("official_mark") == "10.00" and reply.text_at("entered_by") == "ann"
     }
@@ -41,7 +40,7 @@ test "each mark is judged by its own event's limit" {
 test "a missing reading is stored as missing" {
   with_server(() => {
     ann = joined("ann")
-    id = ann.post("/marks", entry(add_jump("Long jump"), `"metres":7.52`)).int_at("id")
+    id = try_enter(ann, add_jump("Long jump"), `"metres":7.52`).int_at("id")
     expect ann.get("/marks/{id}").text_at("verdict") == "wind_missing"
     expect test_db.rows("select count(*) from mark where wind_mps is null")[0][0] == "1"
   })
@@ -60,11 +59,11 @@ test "an entry that can't be read exactly is refused" {
       `"metres":0`,
       hand_time,
     ] {
-      expect ann.post("/marks", entry(jump, fields)).status() == 400
+      expect try_enter(ann, jump, fields).status() == 400
     }
 
-    expect ann.post("/marks", entry(jump, legal_jump, athlete: " ")).status() == 400
-    expect ann.post("/marks", entry(jump + 1, legal_jump)).text_at("field") == "event_id"
+    expect try_enter(ann, jump, legal_jump, athlete: " ").status() == 400
+    expect try_enter(ann, jump + 1, legal_jump).text_at("field") == "event_id"
     expect ann.get("/marks").int_at("items.size") == 0
   })
 }
@@ -74,11 +73,11 @@ test "a hand time takes the offset for its event's distance" {
     (ann, rita, short, long) =
       (joined("ann"), referee(), add_sprint("100 m", 100), add_sprint("200 m", 200))
     _ = try_offset(rita, 100, "0.24")
-    expect ann.post("/marks", entry(long, hand_time)).text_at("code") == "no_offset"
+    expect try_enter(ann, long, hand_time).text_at("code") == "no_offset"
 
     _ = try_offset(rita, 200, "0.141")
-    expect ann.post("/marks", entry(short, hand_time)).json_at("official_mark") == "10.44"
-    expect ann.post("/marks", entry(long, hand_time)).json_at("official_mark") == "10.35"
+    expect try_enter(ann, short, hand_time).json_at("official_mark") == "10.44"
+    expect try_enter(ann, long, hand_time).json_at("official_mark") == "10.35"
   })
 }
 
@@ -86,7 +85,7 @@ test "the set-up that a mark was judged by can't change under it" {
   with_server(() => {
     (rita, sprint) = (referee(), add_sprint("100 m", 100))
     for distance in [100, 200] { _ = try_offset(rita, distance, "0.24") }
-    _ = rita.post("/marks", entry(sprint, hand_time))
+    _ = try_enter(rita, sprint, hand_time)
     expect try_offset(rita, 100, "0.14").status() == 409
     expect try_offset(rita, 100, "0.24").status() == 200
     expect try_offset(rita, 200, "0.14").status() == 200
@@ -99,11 +98,7 @@ test "a hand time that races a new offset ends up with the stored one" {
     (ann, rita, sprint) = (joined("ann"), referee(), add_sprint("100 m", 100))
     _ = try_offset(rita, 100, "0.24")
     _ = simulate(only: [], () => tasks.map_index(2, i => {
-      if i == 0 {
-        ann.post("/marks", entry(sprint, hand_time))
-      } else {
-        try_offset(rita, 100, "0.14")
-      }
+      if i == 0 { try_enter(ann, sprint, hand_time) } else { try_offset(rita, 100, "0.14") }
     }))
 
     expect ann.get("/marks").json_at("items.0.offset_seconds")
@@ -114,8 +109,8 @@ test "a hand time that races a new offset ends up with the stored one" {
 test "a retry doesn't enter a mark twice, even if a reply is lost" {
   with_server(() => {
     (ann, jump) = (joined("ann").with_header("idempotency-key", "k"), add_jump("Long jump"))
-    _ = simulate(only: [:lost_reply], () => ann.post("/marks", entry(jump, legal_jump)))
-    expect ann.post("/marks", entry(jump, legal_jump)).status() == 201
+    _ = simulate(only: [:lost_reply], () => try_enter(ann, jump, legal_jump))
+    expect try_enter(ann, jump, legal_jump).status() == 201
     expect ann.get("/marks").int_at("items.size") == 1
   })
 }
@@ -125,7 +120,7 @@ test "a retry doesn't enter a mark twice, even if a reply is lost" {
 test "a decision is certified once a second official signs it" {
   with_server(() => {
     (ann, bo, cy) = (joined("ann"), joined("bo"), joined("cy"))
-    entered = ann.post("/marks", entry(add_jump("Long jump"), legal_jump))
+    entered = try_enter(ann, add_jump("Long jump"), legal_jump)
     id = entered.int_at("id")
     expect entered.text_at("status") == "pending"
 
@@ -145,7 +140,7 @@ test "a decision is certified once a second official signs it" {
 
 test "an official who is given a new account can't countersign their own mark" {
   with_server(() => {
-    id = joined("ann").post("/marks", entry(add_jump("Long jump"), legal_jump)).int_at("id")
+    id = try_enter(joined("ann"), add_jump("Long jump"), legal_jump).int_at("id")
 
     // Ann says that she has forgotten her password, and the referee does what NOTES.md says.
     expect try_disable(referee(), "ann").status() == 204
@@ -159,7 +154,7 @@ test "an official who is given a new account can't countersign their own mark" {
 test "a disabled official's pending mark needs a referee, or two other officials" {
   with_server(() => {
     (ann, bo, cy, jump) = (joined("ann"), joined("bo"), joined("cy"), add_jump("Long jump"))
-    ids = [ann, ann, cy].map(by => by.post("/marks", entry(jump, legal_jump)).int_at("id"))
+    ids = [ann, ann, cy].map(by => try_enter(by, jump, legal_jump).int_at("id"))
     expect try_disable(referee(), "ann").status() == 204
 
     expect try_countersign(bo, ids[0]).status() == 403
@@ -175,7 +170,7 @@ test "a disabled official's pending mark needs a referee, or two other officials
 
 test "nobody can countersign a disabled referee's pending mark until it's corrected" {
   with_meet(meet => {
-    id = meet.rita.post("/marks", entry(meet.jump, legal_jump)).int_at("id")
+    id = try_enter(meet.rita, meet.jump, legal_jump).int_at("id")
     add_referee("ruth", disabling: "Rita")
     for by in [signed_in("ruth"), meet.ann] {
       refusal = try_countersign(by, id)
@@ -191,7 +186,7 @@ test "nobody can countersign a disabled referee's pending mark until it's correc
 
 test "a second signature doesn't make a rejected mark eligible" {
   with_server(() => {
-    id = joined("ann").post("/marks", entry(add_jump("Long jump"), `"metres":7.52`)).int_at("id")
+    id = try_enter(joined("ann"), add_jump("Long jump"), `"metres":7.52`).int_at("id")
     signed = try_countersign(joined("bo"), id)
     expect signed.text_at("status") == "certified" and signed.text_at("verdict") == "wind_missing"
   })
@@ -200,18 +195,18 @@ test "a second signature doesn't make a rejected mark eligible" {
 test "a clerk, and a tablet whose session was ended, can't sign" {
   with_server(() => {
     (tablet, cleo, jump) = (joined("bo"), joined("cleo", "clerk"), add_jump("Long jump"))
-    id = referee().post("/marks", entry(jump, legal_jump)).int_at("id")
+    id = try_enter(referee(), jump, legal_jump).int_at("id")
     _ = signed_in("bo").post("/sessions/end-others", "")
     for (client, status) in [(cleo, 403), (tablet, 401)] {
       expect try_countersign(client, id).status() == status
-      expect client.post("/marks", entry(jump, legal_jump)).status() == status
+      expect try_enter(client, jump, legal_jump).status() == status
     }
   })
 }
 
 test "when two officials countersign at once, only one does" {
   with_server(() => {
-    id = referee().post("/marks", entry(add_jump("Long jump"), legal_jump)).int_at("id")
+    id = try_enter(referee(), add_jump("Long jump"), legal_jump).int_at("id")
     officials = [joined("ann"), joined("bo")]
     statuses = simulate(only: [], () => {
       tasks.map_index(2, i => try_countersign(officials[i], id).status())
@@ -228,7 +223,7 @@ test "when two officials countersign at once, only one does" {
 test "a correction is judged afresh, and has to be countersigned as it now stands" {
   with_server(() => {
     (ann, bo, jump) = (joined("ann"), joined("bo"), add_jump("Long jump"))
-    id = ann.post("/marks", entry(jump, legal_jump)).int_at("id")
+    id = try_enter(ann, jump, legal_jump).int_at("id")
     expect try_correct(bo, id, 1, jump, `"metres":7.25,"wind":1.0`).status() == 400
 
     corrected = try_correct(bo, id, 1, jump, `"metres":7.25`)
@@ -245,7 +240,7 @@ test "a correction is judged afresh, and has to be countersigned as it now stand
 test "only a referee corrects a certified decision, which is then pending again" {
   with_server(() => {
     (ann, rita, jump) = (joined("ann"), referee(), add_jump("Long jump"))
-    id = ann.post("/marks", entry(jump, legal_jump)).int_at("id")
+    id = try_enter(ann, jump, legal_jump).int_at("id")
     _ = try_countersign(rita, id)
     expect try_correct(ann, id, 1, jump, `"metres":8.52,"wind_mps":1.0`).status() == 403
 
@@ -259,7 +254,7 @@ test "only a referee corrects a certified decision, which is then pending again"
 test "a countersignature that races a correction never lands on the corrected mark" {
   with_server(() => {
     (ann, bo, jump) = (joined("ann"), joined("bo"), add_jump("Long jump"))
-    id = ann.post("/marks", entry(jump, legal_jump)).int_at("id")
+    id = try_enter(ann, jump, legal_jump).int_at("id")
     statuses = simulate(only: [], () => tasks.map_index(2, i => {
       reply = if i == 0 {
         try_countersign(bo, id)
@@ -280,7 +275,7 @@ test "a referee withdraws a mark, and can then mend its offset" {
   with_server(() => {
     (ann, rita, sprint) = (joined("ann"), referee(), add_sprint("100 m", 100))
     _ = try_offset(rita, 100, "0.42")
-    id = ann.post("/marks", entry(sprint, hand_time)).int_at("id")
+    id = try_enter(ann, sprint, hand_time).int_at("id")
     _ = try_countersign(rita, id)
     expect try_withdraw(ann, id).status() == 403
     expect try_withdraw(rita, id).status() == 204
@@ -289,7 +284,7 @@ test "a referee withdraws a mark, and can then mend its offset" {
     expect try_correct(ann, id, 1, sprint, hand_time).status() == 404
 
     expect try_offset(rita, 100, "0.24").status() == 200
-    expect ann.post("/marks", entry(sprint, hand_time)).json_at("official_mark") == "10.44"
+    expect try_enter(ann, sprint, hand_time).json_at("official_mark") == "10.44"
   })
 }
 
@@ -297,7 +292,7 @@ test "a mark shows its own revision's reason, and whether an earlier one was rej
   with_meet(meet => {
     (ann, bo, jump) = (meet.ann, meet.bo, meet.jump)
     rejected = each(`"metres":7.52,"wind_mps":2.4`, `"metres":7.52`)
-    entered = ann.post("/marks", entry(jump, legal_jump))
+    entered = try_enter(ann, jump, legal_jump)
     expect entered.json_at("was_rejected") == "false" and not entered.contains("reason")
     expect try_correct(ann, 1, 1, jump, rejected, "first").json_at("was_rejected") == "false"
     expect try_correct(ann, 1, 2, jump, legal_jump, "second").json_at("was_rejected") == "true"
@@ -311,7 +306,7 @@ test "a mark shows its own revision's reason, and whether an earlier one was rej
         == [`"third"`, "true", `"eligible"`]
     }
 
-    expect ann.post("/marks", entry(jump, legal_jump)).json_at("was_rejected") == "false"
+    expect try_enter(ann, jump, legal_jump).json_at("was_rejected") == "false"
     expect bo.get("/marks").json_at("items.0") == bo.get("/marks/1").body
   })
 }

@@ -7,8 +7,8 @@ import keys
 import server/scenarios { Reply, TestClient }
 import ./athletics { Wind }
 import ./scenes {
-  add_referee, signed_in, add_jump, add_sprint, entry, joined, referee, try_correct,
-  is_refused_as_beyond, try_countersign, try_offset, try_restore, try_withdraw, with_server,
+  add_jump, add_referee, add_sprint, entry, is_refused_as_beyond, joined, referee, signed_in,
+  try_countersign, try_enter, try_offset, try_restore, try_withdraw, with_server,
 }
 
 with scenarios
@@ -177,8 +177,8 @@ fn Meet.note(
 fn Meet.take_step(edit self, step: Step, clients: [TestClient]) {
   match step {
     :enter(by, attempt) => {
-      body = entry(attempt.event.id, attempt.fields(), "athlete {attempt.amount}")
-      reply = clients[Int(by)].post("/marks", body)
+      athlete = "athlete {attempt.amount}"
+      reply = try_enter(clients[Int(by)], attempt.event.id, attempt.fields(), athlete)
       if @is_done(by, reply, if @lacks_offset(attempt) { 409 } else { 201 }) {
         mark = Mark { id: reply.int_at("id"), revision: 1, attempt, signers: [by] }
         @note("entered", by, none, mark)

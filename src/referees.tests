@@ -6,9 +6,9 @@ import server/test_db
 import ./database
 import ./main
 import ./scenes {
-  add_referee, entry, invited, is_refused, password_of, person, referee, signed_in, try_countersign,
-  try_disable, try_end_others, try_invite, try_join, try_login, try_withdraw, with_meet,
-  with_server,
+  add_referee, try_enter, invited, is_refused, password_of, person, referee, signed_in,
+  try_countersign, try_disable, try_end_others, try_invite, try_join, try_login, try_withdraw,
+  with_meet, with_server,
 }
 
 with scenarios
@@ -16,7 +16,7 @@ with Keys, keys.KeyChecks = scenes.fake_keys()
 
 test "a referee who is disabled at a start is out, with her codes, and her signatures stay" {
   with_meet(meet => {
-    id = meet.rita.post("/marks", entry(meet.jump, `"metres":7.50,"wind_mps":1.0`)).int_at("id")
+    id = try_enter(meet.rita, meet.jump, `"metres":7.50,"wind_mps":1.0`).int_at("id")
     expect try_countersign(meet.ann, id).status() == 200
     code = invited(meet.rita, "dee")
     list = meet.ann.get("/certified.csv").body

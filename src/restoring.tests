@@ -3,7 +3,7 @@ import keys
 import tasks
 import server/scenarios { Reply, anonymous, start, wait }
 import ./scenes {
-  FreshMeet, add_jump, add_referee, add_sprint, entry, hand_time, joined, legal_jump, rows_of,
+  FreshMeet, add_jump, add_referee, add_sprint, try_enter, hand_time, joined, legal_jump, rows_of,
   signed_in, steps_of, try_correct, try_countersign, try_disable, try_offset, try_restore,
   try_withdraw, until_answered, with_meet,
 }
@@ -13,7 +13,7 @@ with Keys, keys.KeyChecks = scenes.fake_keys()
 
 // Ann enters a mark, and Bo countersigns it a little later.
 fn certify(meet: FreshMeet, event_id: Int, fields: Str) {
-  id = meet.ann.post("/marks", entry(event_id, fields)).int_at("id")
+  id = try_enter(meet.ann, event_id, fields).int_at("id")
   wait(1s)
   expect try_countersign(meet.bo, id).status() == 200
   wait(1s)
@@ -45,7 +45,7 @@ test "a certified mark comes back just as it stood, and the history says who did
 test "a pending mark comes back pending, with its own revision's reason and warning" {
   with_meet(meet => {
     (ann, rita, jump) = (meet.ann, meet.rita, meet.jump)
-    _ = ann.post("/marks", entry(jump, `"metres":7.50,"wind_mps":2.4`))
+    _ = try_enter(ann, jump, `"metres":7.50,"wind_mps":2.4`)
     _ = try_correct(ann, 1, 1, jump, `"metres":7.50,"wind_mps":1.9`, "Misread the gauge")
     _ = try_withdraw(rita, 1, 2)
     expect fields_of(try_restore(rita, 1, 2), "status revision entered_by reason was_rejected")
@@ -76,7 +76,7 @@ test "a certified rejection comes back as one, and stays off the ordinary list" 
 test "a restoration that's refused changes nothing" {
   with_meet(meet => {
     (ann, rita) = (meet.ann, meet.rita)
-    _ = ann.post("/marks", entry(meet.jump, legal_jump))
+    _ = try_enter(ann, meet.jump, legal_jump)
     standing = try_restore(rita, 1)
     expect standing.status() == 409 and standing.text_at("code") == "not_withdrawn"
     _ = try_withdraw(rita, 1)
@@ -113,7 +113,7 @@ test "a restored mark is like any other, and no other comes back with it" {
     expect fields_of(corrected, "status revision") == `"pending" 2`
     expect rows_of(rita, "/history.csv?after=6", "step mark_id list")
       == ["7|1|added", "8|1|removed", "9|1|added", "10|1|removed"]
-    expect meet.ann.post("/marks", entry(jump, legal_jump)).int_at("id") == 3
+    expect try_enter(meet.ann, jump, legal_jump).int_at("id") == 3
   })
 }
 
@@ -182,9 +182,7 @@ test "a hand time only comes back while its own offset is in force, and then hol
 
 test "signers who have been disabled count just as if the mark had never been withdrawn" {
   with_meet(meet => {
-    for by in [meet.rita, meet.rita, meet.ann] {
-      _ = by.post("/marks", entry(meet.jump, legal_jump))
-    }
+    for by in [meet.rita, meet.rita, meet.ann] { _ = try_enter(by, meet.jump, legal_jump) }
 
     certified = try_countersign(meet.ann, 1)
     for id in 1..=3 { _ = try_withdraw(meet.rita, id) }

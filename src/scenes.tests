@@ -142,6 +142,10 @@ pub fn entry(event_id: Int, fields: Str, athlete: Str = "Ada") -> Text {
   "\{\"event_id\":{event_id},\"athlete\":{json.quote(athlete)},{fields}}"
 }
 
+pub fn try_enter(by: TestClient, event_id: Int, fields: Str, athlete: Str = "Ada") -> Reply {
+  by.post("/marks", entry(event_id, fields, athlete))
+}
+
 pub fn try_countersign(by: TestClient, id: Int, revision: Int = 1) -> Reply {
   by.post("/marks/{id}/countersign", json.object().put("revision", revision).finish())
 }

@@ -3,10 +3,10 @@ import tasks
 import server/scenarios { Reply, TestClient, anonymous, kill, start, wait }
 import server/two_worlds
 import ./scenes {
-  add_jump, add_referee, entry, joined, legal_jump, password_of, referee, signed_in, try_correct,
-  try_countersign, try_end_others, try_login, try_new_password, try_restore, try_withdraw,
-  until_answered, with_server, invited, is_refused, try_disable, try_login_ending_others, with_meet,
-  try_invite,
+  add_jump, add_referee, try_enter, joined, legal_jump, password_of, referee, signed_in,
+  try_correct, try_countersign, try_end_others, try_login, try_new_password, try_restore,
+  try_withdraw, until_answered, with_server, invited, is_refused, try_disable,
+  try_login_ending_others, with_meet, try_invite,
 }
 
 with scenarios
@@ -125,12 +125,12 @@ test "nobody else, even a referee, can tell where an official is signed in" {
   two_worlds.run(with_server, worlds => {
     (ann, outsiders) = (joined("ann"), [referee(), joined("bo"), anonymous()])
     jump = add_jump("Long jump")
-    id = ann.post("/marks", entry(jump, legal_jump)).int_at("id")
+    id = try_enter(ann, jump, legal_jump).int_at("id")
     _ = worlds.secretly(owner: ann, outsiders, () => try_login("ann", password_of("ann")))
 
     // The search can't make up a correction or a restoration by itself.
     for at, outsider in outsiders { _ = try_correct(outsider, id, at + 1, jump, legal_jump) }
-    withdrawn = ann.post("/marks", entry(jump, legal_jump)).int_at("id")
+    withdrawn = try_enter(ann, jump, legal_jump).int_at("id")
     _ = try_withdraw(outsiders[0], withdrawn)
     for outsider in outsiders { _ = try_restore(outsider, withdrawn) }
   })
@@ -145,7 +145,7 @@ test "once the phone is answered, the tablet is out, and no signature of its can
   // calls just after it would have.
   (idle_time, phone_delay) = each((0s, 0s), (1h - 500ms, 1s))
   with_server(() => {
-    id = referee().post("/marks", entry(add_jump("Long jump"), legal_jump)).int_at("id")
+    id = try_enter(referee(), add_jump("Long jump"), legal_jump).int_at("id")
     (phone, tablet) = (joined("ann"), signed_in("ann"))
     wait(idle_time / 2)
     expect is_signed_in(phone)
@@ -173,11 +173,11 @@ test "a request that the tablet had begun to send does nothing" {
   with_server(() => {
     (tablet, phone) = (joined("ann").with_slow_body(sending_time), signed_in("ann"))
     jump = add_jump("Long jump")
-    id = referee().post("/marks", entry(jump, legal_jump)).int_at("id")
+    id = try_enter(referee(), jump, legal_jump).int_at("id")
     before = phone.get("/marks").body
     statuses = tasks.map_index(5, i => match i {
       0 => try_countersign(tablet, id).status()
-      1 => tablet.post("/marks", entry(jump, legal_jump)).status()
+      1 => try_enter(tablet, jump, legal_jump).status()
       2 => try_new_password(tablet, password_of("ann")).status()
       3 => tablet.post("/sessions/end-others", "\{ }").status()
       else => {
@@ -327,7 +327,7 @@ test "whoever signs in to end the others wins, whatever the tablet sends" {
   is_database_slow = each(false, true)
   with_meet(meet => {
     tablet = meet.rita
-    _ = meet.ann.post("/marks", entry(meet.jump, legal_jump))
+    _ = try_enter(meet.ann, meet.jump, legal_jump)
     (sent, (reply, shown)) = simulate(
       only: if is_database_slow { [:slow] } else { [] },
       () => tasks.all(

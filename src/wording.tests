@@ -3,7 +3,7 @@ import json
 import keys
 import server/scenarios { Reply }
 import ./scenes {
-  FreshMeet, entry, legal_jump, rows_of, steps_of, try_correct, try_invite, try_restore,
+  FreshMeet, try_enter, legal_jump, rows_of, steps_of, try_correct, try_invite, try_restore,
   try_withdraw, with_meet,
 }
 
@@ -22,14 +22,14 @@ fn try_add_event(meet: FreshMeet, name: Str) -> Reply {
 test "a name or a reason that can't be seen, or has a NUL, is refused by its field" {
   with_meet(meet => {
     for athlete in ["\u{200b} \u{feff}", "A\u{0}"] {
-      expect blames(meet.ann.post("/marks", entry(meet.jump, legal_jump, athlete)), "athlete")
+      expect blames(try_enter(meet.ann, meet.jump, legal_jump, athlete), "athlete")
     }
 
     expect blames(try_add_event(meet, "\u{2060}"), "name")
     invitation = try_invite(meet.rita, "\u{2060}", "official")
     expect blames(invitation, "name") and invitation.text_at("code") == "bad_name"
 
-    expect meet.ann.post("/marks", entry(meet.jump, legal_jump, "Ada\u{200b}")).status() == 201
+    expect try_enter(meet.ann, meet.jump, legal_jump, "Ada\u{200b}").status() == 201
     expect meet.ann.get("/marks/1").text_at("athlete") == "Ada\u{200b}"
     expect blames(try_correct(meet.rita, 1, 1, meet.jump, legal_jump, "\u{1}"), "reason")
     expect blames(try_withdraw(meet.rita, 1, 1, "\u{1}"), "reason")
@@ -62,14 +62,14 @@ fn expect_judged_rightly(pieces: [Piece]) {
     pieces.any(piece => piece.kind == :visible) and not pieces.any(piece => piece.kind == :nul)
   with_meet(meet => {
     (rita, jump) = (meet.rita, meet.jump)
-    for _ in 1..=2 { _ = rita.post("/marks", entry(jump, legal_jump)) }
+    for _ in 1..=2 { _ = try_enter(rita, jump, legal_jump) }
     _ = try_withdraw(rita, 2)
     replies = [
       ("athlete", try_correct(rita, 1, 1, jump, legal_jump, athlete: text)),
       ("reason", try_correct(rita, 1, if is_legible { 2 } else { 1 }, jump, legal_jump, text)),
       ("reason", try_withdraw(rita, 1, if is_legible { 3 } else { 1 }, text)),
       ("reason", try_restore(rita, 2, 1, text)),
-      ("athlete", rita.post("/marks", entry(jump, legal_jump, text))),
+      ("athlete", try_enter(rita, jump, legal_jump, text)),
       ("name", try_add_event(meet, text)),
     ]
     if is_legible {
