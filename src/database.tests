@@ -2,13 +2,12 @@
 import error
 import keys
 import sql
-import server/db { Db }
 import server/scenarios
 import server/test_db
 import ./scenes {
-  add_jump, add_sprint, try_enter, hand_time, joined, legal_jump, referee, try_countersign,
-  try_offset, FreshMeet, breaks_signature_rule, rows_of, steps_of, try_correct, try_restore,
-  try_withdraw, with_meet, with_server,
+  FreshMeet, add_jump, add_sprint, breaks_signature_rule, by_hand, hand_time, joined, legal_jump,
+  referee, rows_of, rule_broken_by, steps_of, try_correct, try_countersign, try_enter, try_offset,
+  try_restore, try_withdraw, with_meet, with_server,
 }
 
 with scenarios
@@ -24,19 +23,21 @@ fn enter_one_of_each() {
   }
 }
 
+fn expect_each_breaks_its_rule(changes: [(sql.Statement, Str)]) {
+  for (change, rule) in changes { expect rule_broken_by(change) == rule }
+}
+
 test "the database itself refuses a wrong verdict, and one official's two signatures" {
   with_server(() => {
     _ = try_enter(referee(), add_jump("Long jump"), `"metres":7.52`)
-    with db.Pool = db.new_pool(), Db = test_db.of_scene() {
-      expect db.execute("update mark set verdict = 'eligible'") fails error.Error {
-        cause: :constraint("verdict_follows_wind"),
-        ..,
-      }
-
-      expect db.execute(
-        "insert into signature select mark_id, official_id, 'countersigned', signed_at from signature"
-      ) fails error.Error { cause: :duplicate("signature_pkey"), .. }
+    expect by_hand("update mark set verdict = 'eligible'") fails error.Error {
+      cause: :constraint("verdict_follows_wind"),
+      ..,
     }
+
+    expect by_hand(
+      "insert into signature select mark_id, official_id, 'countersigned', signed_at from signature"
+    ) fails error.Error { cause: :duplicate("signature_pkey"), .. }
   })
 }
 
@@ -44,11 +45,9 @@ test "the database refuses a third signature" {
   with_server(() => {
     id = try_enter(joined("ann"), add_jump("Long jump"), legal_jump).int_at("id")
     _ = try_countersign(joined("bo"), id)
-    with db.Pool = db.new_pool(), Db = test_db.of_scene() {
-      expect db.execute(
-        "insert into signature select {id}, id, 'countersigned', now() from st_member where name = 'rita'"
-      ) fails error.Error { cause: :duplicate("signature_mark_id_capacity_key"), .. }
-    }
+    expect by_hand(
+      "insert into signature select {id}, id, 'countersigned', now() from st_member where name = 'rita'"
+    ) fails error.Error { cause: :duplicate("signature_mark_id_capacity_key"), .. }
   })
 }
 
@@ -69,12 +68,10 @@ test "the database refuses an official mark that doesn't follow from what was en
       "update mark set metres = null where id = 3",
       "update mark set seconds = 10.2 where id = 3",
     ]
-    with db.Pool = db.new_pool(), Db = test_db.of_scene() {
-      for change in changes {
-        expect db.execute(change) fails error.Error {
-          cause: :constraint("official_mark_follows_entry"),
-          ..,
-        }
+    for change in changes {
+      expect by_hand(change) fails error.Error {
+        cause: :constraint("official_mark_follows_entry"),
+        ..,
       }
     }
   })
@@ -83,13 +80,11 @@ test "the database refuses an official mark that doesn't follow from what was en
 test "a wrong mark that got past the database is never shown" {
   with_server(() => {
     enter_one_of_each()
-    with db.Pool = db.new_pool(), Db = test_db.of_scene() {
-      _ = db.execute("alter table mark drop constraint official_mark_follows_entry")
-      _ = db.execute("alter table mark disable trigger user")
-      _ = db.execute("update mark set official_mark = 10.43 where id = 1")
-      _ = db.execute("alter table step disable trigger user")
-      _ = db.execute("update step set official_mark = 10.43 where mark_id = 1")
-    }
+    _ = by_hand("alter table mark drop constraint official_mark_follows_entry")
+    _ = by_hand("alter table mark disable trigger user")
+    _ = by_hand("update mark set official_mark = 10.43 where id = 1")
+    _ = by_hand("alter table step disable trigger user")
+    _ = by_hand("update step set official_mark = 10.43 where mark_id = 1")
 
     for path in ["/marks", "/marks/1", "/certified.csv", "/marks/1/history", "/history.csv"] {
       expect referee().get(path).status() == 500
@@ -119,12 +114,7 @@ test "the database refuses a mark with another event's limit, or another distanc
       ("update event set distance_m = 200 where id = 1", "offset_is_for_its_distance"),
       ("delete from hand_offset where distance_m = 100", "offset_is_for_its_distance"),
     ]
-    with db.Pool = db.new_pool(), Db = test_db.of_scene() {
-      for (change, rule) in changes {
-        refusal = ("{db.execute(change)} rows changed") catch e { "{e.reason}" }
-        expect refusal == "it broke the rule {rule}"
-      }
-    }
+    expect_each_breaks_its_rule(changes)
   })
 }
 
@@ -146,12 +136,7 @@ test "the database refuses to alter or lose a step, or to change a mark without 
         "mark_goes_with_its_step",
       ),
     ]
-    with db.Pool = db.new_pool(), Db = test_db.of_scene() {
-      for (change, rule) in changes {
-        refusal = ("{db.execute(change)} rows changed") catch e { "{e.reason}" }
-        expect refusal == "it broke the rule {rule}"
-      }
-    }
+    expect_each_breaks_its_rule(changes)
   })
 }
 
@@ -187,21 +172,16 @@ test "the database doesn't take an old withdrawal or restoration for another cha
         "signature_has_a_signing_step",
       ),
     ]
-    with db.Pool = db.new_pool(), Db = test_db.of_scene() {
-      for (change, rule) in changes {
-        refusal = ("{db.execute(change)} rows changed") catch e { "{e.reason}" }
-        expect refusal == "it broke the rule {rule}"
-      }
+    expect_each_breaks_its_rule(changes)
 
-      expect db.execute("""
-        insert into step (
-          step, mark_id, action, official_id, at, revision, event_id, event, athlete, wind_limit_mps,
-          official_mark, verdict)
-        select 99, mark_id, action, official_id, at, revision, event_id, event, athlete, wind_limit_mps,
-          official_mark, verdict
-        from step where step = 1
-        """) fails error.Error { cause: :duplicate("step_mark_id_revision_action_key"), .. }
-    }
+    expect by_hand("""
+      insert into step (
+        step, mark_id, action, official_id, at, revision, event_id, event, athlete, wind_limit_mps,
+        official_mark, verdict)
+      select 99, mark_id, action, official_id, at, revision, event_id, event, athlete, wind_limit_mps,
+        official_mark, verdict
+      from step where step = 1
+      """) fails error.Error { cause: :duplicate("step_mark_id_revision_action_key"), .. }
   })
 }
 
@@ -291,11 +271,9 @@ test "no statement changes a signature without a step, whatever its mark's past"
     }
 
     before = signatures()
-    with db.Pool = db.new_pool(), Db = test_db.of_scene() {
-      for change in changes {
-        _ = db.execute(change) catch _ { 0 }
-        expect signatures() == before
-      }
+    for change in changes {
+      _ = by_hand(change) catch _ { 0 }
+      expect signatures() == before
     }
   })
 }
@@ -318,8 +296,6 @@ test "one mark's step doesn't cover another's signatures" {
   with_meet(meet => {
     enter_marks_of_each_past(meet)
     for other in [1, 3, 4, 5, 6, 7] { expect breaks_signature_rule(withdrawal_by_hand([2, other])) }
-    with db.Pool = db.new_pool(), Db = test_db.of_scene() {
-      expect db.execute(withdrawal_by_hand([2])) == 1
-    }
+    expect by_hand(withdrawal_by_hand([2])) == 1
   })
 }

@@ -201,10 +201,17 @@ pub fn is_refused_as_beyond(reply: Reply, last: Int) -> Bool {
     and reply.text_at("error").ends_with("the last step, which is {last}")
 }
 
-// Makes a change by hand, and says whether one of the database's rules on signatures refused it.
+// Sends a statement straight to the scene's database, and returns how many rows it changed.
+pub fn by_hand(change: sql.Statement) -> Int {
+  with db.Pool = db.new_pool(), Db = test_db.of_scene() { db.execute(change) }
+}
+
+// Makes a change by hand, and returns the name of the database's rule that refused it, if one did.
+pub fn rule_broken_by(change: sql.Statement) -> Text? {
+  _ = by_hand(change) catch e { return "{e.reason}".strip_prefix("it broke the rule ") }
+  none
+}
+
 pub fn breaks_signature_rule(change: sql.Statement) -> Bool {
-  with db.Pool = db.new_pool(), Db = test_db.of_scene() {
-    outcome = ("{db.execute(change)} rows changed") catch e { "{e.reason}" }
-    outcome.starts_with("it broke the rule signature_")
-  }
+  rule_broken_by(change) is some(rule) and rule.starts_with("signature_")
 }
