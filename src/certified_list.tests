@@ -1,17 +1,25 @@
 import keys
-import server/scenarios { TestClient, anonymous }
+import server/scenarios { anonymous }
 import ./scenes {
-  add_jump, add_sprint, try_enter, joined, legal_jump, referee, try_correct, try_countersign,
-  try_disable, try_offset, try_withdraw, with_server,
+  add_jump, add_sprint, joined, legal_jump, referee, rows_of, try_correct, try_countersign,
+  try_disable, try_enter, try_offset, try_withdraw, with_server,
 }
 
 with scenarios
 with Keys, keys.KeyChecks = scenes.fake_keys()
 
-// Returns the rows below the header, each with its cells joined by bars, less the time of signing.
-fn lines_for(clerk: TestClient, query: Str = "") -> List<Text> {
-  rows = csv.rows(clerk.get("/certified.csv{query}").body, ',')
-  rows[1..].map(cells => (cells[..13] + cells[14..]).join("|"))
+// All of the list's columns but the time of signing.
+const columns: Str = """
+  id event athlete official_mark verdict wind_mps wind_limit_mps timing seconds offset_seconds
+  metres entered_by countersigned_by was_rejected step
+  """
+
+test "the list has just these columns, in this order" {
+  with_server(() => {
+    expect referee().get("/certified.csv").body
+      == "\u{feff}id,event,athlete,official_mark,verdict,wind_mps,wind_limit_mps,timing,seconds,"
+        + "offset_seconds,metres,entered_by,countersigned_by,certified_at,was_rejected,step\r\n"
+  })
 }
 
 test "the list has the marks that are both certified and eligible" {
@@ -19,7 +27,7 @@ test "the list has the marks that are both certified and eligible" {
     (ann, bo, cleo) = (joined("ann"), joined("bo"), joined("cleo", "clerk"))
     (sprint, jump) = (add_sprint("100 m", 100), add_jump("Long jump"))
     _ = try_offset(referee(), 100, "0.24")
-    expect lines_for(cleo).is_empty()
+    expect rows_of(cleo, "/certified.csv", columns).is_empty()
 
     for (event, fields) in [
       (jump, `"metres":7.52,"wind_mps":-0.4`),
@@ -40,8 +48,8 @@ test "the list has the marks that are both certified and eligible" {
       "2|Long jump|Ada|7.60|wind_missing|NWI|2.0||||7.60|ann|bo|false|4",
       "3|Long jump|Ada|7.70|wind_assisted|2.1|2.0||||7.70|ann|bo|false|6",
     ]
-    expect lines_for(cleo) == eligible
-    expect lines_for(cleo, "?include_rejected=true") == eligible + rejected
+    expect rows_of(cleo, "/certified.csv", columns) == eligible
+    expect rows_of(cleo, "/certified.csv?include_rejected=true", columns) == eligible + rejected
     expect anonymous().get("/certified.csv").status() == 401
   })
 }
@@ -52,12 +60,13 @@ test "a mark leaves the list when it's corrected or withdrawn" {
     id = try_enter(ann, jump, `"metres":7.52,"wind_mps":0`).int_at("id")
     _ = try_countersign(rita, id)
     _ = try_correct(rita, id, 1, jump, `"metres":7.25,"wind_mps":0`)
-    expect lines_for(rita).is_empty()
+    expect rows_of(rita, "/certified.csv", columns).is_empty()
 
     _ = try_countersign(ann, id, 2)
-    expect lines_for(rita) == ["1|Long jump|Ada|7.25|eligible|0.0|2.0||||7.25|rita|ann|false|4"]
+    expect rows_of(rita, "/certified.csv", columns)
+      == ["1|Long jump|Ada|7.25|eligible|0.0|2.0||||7.25|rita|ann|false|4"]
     _ = try_withdraw(rita, id, 2)
-    expect lines_for(rita).is_empty()
+    expect rows_of(rita, "/certified.csv", columns).is_empty()
   })
 }
 
@@ -69,13 +78,13 @@ test "signatures stay on the list when their signers sign out or are disabled" {
     certified: List<Text> = ["1|Long jump|Ada|7.52|eligible|1.0|2.0||||7.52|ann|bo|false|3"]
 
     for signer in [ann, bo] { expect signer.post("/logout", "").status() == 204 }
-    expect lines_for(rita) == certified
+    expect rows_of(rita, "/certified.csv", columns) == certified
     for name in ["ann", "bo"] { expect try_disable(rita, name).status() == 204 }
-    expect lines_for(rita) == certified
+    expect rows_of(rita, "/certified.csv", columns) == certified
 
     // A first signature still counts toward a decision that's certified later.
     _ = try_countersign(rita, ids[1])
-    expect lines_for(rita)
+    expect rows_of(rita, "/certified.csv", columns)
       == certified + ["2|Long jump|Ada|7.52|eligible|1.0|2.0||||7.52|ann|rita|false|4"]
   })
 }

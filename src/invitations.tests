@@ -4,9 +4,9 @@ import tasks
 import server/scenarios { Reply, TestClient, move_clock }
 import server/test_db
 import ./scenes {
-  add_referee, joined, try_disable, try_invite, until_answered, with_server, try_enter, invited,
-  is_refused, legal_jump, password_of, person, referee, signed_in, try_end_others, try_join,
-  try_login_ending_others, try_new_password, with_meet,
+  add_referee, invited, is_refused, joined, legal_jump, password_of, person, referee, signed_in,
+  try_disable, try_end_others, try_enter, try_invite, try_join, try_login, try_new_password,
+  until_answered, with_meet, with_server,
 }
 
 with scenarios
@@ -61,7 +61,7 @@ fn Remedy.try_from(self, phone: TestClient) -> Reply {
   match self {
     :end_others => try_end_others(phone)
     :new_password => try_new_password(phone, password_of("rita"))
-    :sign_in => try_login_ending_others("rita", password_of("rita"))
+    :sign_in => try_login("rita", password_of("rita"), end_others: true)
   }
 }
 
@@ -198,7 +198,7 @@ fn Invitations.take_step(edit self, step: Step) {
     }
     :sign_in(by, knows_password, end_others) => {
       password = if knows_password { password_of(by.name) } else { "a wrong guess" }
-      reply = try_login_ending_others(by.name, password, end_others)
+      reply = try_login(by.name, password, end_others)
       expect reply.status() == if knows_password { 200 } else { 401 }
       if knows_password and end_others and by is :rita | :ruth {
         expect reply.int_at("invitations_cancelled") == @working.size

@@ -3,8 +3,9 @@ import tasks
 import server/scenarios
 import server/test_db
 import ./scenes {
-  add_referee, with_meet, add_jump, add_sprint, try_enter, hand_time, legal_jump, joined, referee,
-  signed_in, try_correct, try_countersign, try_disable, try_offset, try_withdraw, with_server,
+  add_jump, add_referee, add_sprint, hand_time, joined, legal_jump, referee, signed_in, try_correct,
+  try_countersign, try_disable, try_end_others, try_enter, try_offset, try_withdraw, with_meet,
+  with_server,
 }
 
 with scenarios
@@ -196,7 +197,7 @@ test "a clerk, and a tablet whose session was ended, can't sign" {
   with_server(() => {
     (tablet, cleo, jump) = (joined("bo"), joined("cleo", "clerk"), add_jump("Long jump"))
     id = try_enter(referee(), jump, legal_jump).int_at("id")
-    _ = signed_in("bo").post("/sessions/end-others", "")
+    _ = try_end_others(signed_in("bo"))
     for (client, status) in [(cleo, 403), (tablet, 401)] {
       expect try_countersign(client, id).status() == status
       expect try_enter(client, jump, legal_jump).status() == status

@@ -27,8 +27,8 @@ pub fn with_meet(scene: fn(FreshMeet)) {
       expect try_join(invited(rita, name), password_of(name)).status() == 204
     }
 
-    jump = rita.post("/events", `{"name":"Long jump","kind":"jump","wind_limit_mps":2.0}`)
-    scene(FreshMeet { rita, ann: signed_in("ann"), bo: signed_in("bo"), jump: jump.int_at("id") })
+    jump = try_add_jump(rita, "Long jump").int_at("id")
+    scene(FreshMeet { rita, ann: signed_in("ann"), bo: signed_in("bo"), jump })
   })
 }
 
@@ -46,13 +46,11 @@ pub fn until_answered(send: fn() -> Reply) -> Reply {
 
 pub fn password_of(name: Str) -> Text { "the password of {name}" }
 
-pub fn try_login(name: Str, password: Str) -> Reply {
-  anonymous().post("/login", json.object().put("name", name).put("password", password).finish())
-}
-
-pub fn try_login_ending_others(name: Str, password: Str, end_others: Bool = true) -> Reply {
-  login = json.object().put("name", name).put("password", password)
-  anonymous().post("/login", login.put("end_others", end_others).finish())
+// `end_others` is left out of the request unless it's given.
+pub fn try_login(name: Str, password: Str, end_others: Bool? = none) -> Reply {
+  var login = json.object().put("name", name).put("password", password)
+  if end_others is some(given) { login = login.put("end_others", given) }
+  anonymous().post("/login", login.finish())
 }
 
 // Each call begins another session, as on another device.
@@ -119,16 +117,18 @@ pub fn try_disable(by: TestClient, name: Str) -> Reply {
   by.post("/people/{person(referee(), name).id}/disable", "")
 }
 
-// These return the event's id.
+pub fn try_add_jump(by: TestClient, name: Str) -> Reply {
+  event = json.object().put("name", name).put("kind", "jump").put("wind_limit_mps", 2)
+  by.post("/events", event.finish())
+}
+
+// These two sign the referee in afresh, and return the event's id.
 pub fn add_sprint(name: Str, distance_m: Int, wind_limit_mps: WindLimit = 2.0) -> Int {
   event = json.object().put("name", name).put("kind", "sprint").put("distance_m", distance_m)
   referee().post("/events", event.put("wind_limit_mps", wind_limit_mps).finish()).int_at("id")
 }
 
-pub fn add_jump(name: Str) -> Int {
-  event = json.object().put("name", name).put("kind", "jump").put("wind_limit_mps", 2)
-  referee().post("/events", event.finish()).int_at("id")
-}
+pub fn add_jump(name: Str) -> Int { try_add_jump(referee(), name).int_at("id") }
 
 pub fn try_offset(by: TestClient, distance_m: Int, seconds: Str) -> Reply {
   by.put("/offsets/{distance_m}", "\{\"seconds\":{seconds}}")
@@ -190,6 +190,7 @@ pub fn steps_of(reader: TestClient, id: Int, names: Str) -> List<Text> {
 // Returns each row of a download, with the named columns joined by bars.
 pub fn rows_of(reader: TestClient, path: Str, names: Str) -> List<Text> {
   rows = csv.rows(reader.get(path).body, ',')
+  expect rows.all(cells => cells.size == rows[0].size)
   columns = names.words().map(name => rows[0].find(name) else panic("no column has that name"))
   rows[1..].map(cells => columns.map(at => cells[at]).join("|"))
 }

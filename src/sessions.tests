@@ -3,10 +3,9 @@ import tasks
 import server/scenarios { Reply, TestClient, anonymous, kill, start, wait }
 import server/two_worlds
 import ./scenes {
-  add_jump, add_referee, try_enter, joined, legal_jump, password_of, referee, signed_in,
-  try_correct, try_countersign, try_end_others, try_login, try_new_password, try_restore,
-  try_withdraw, until_answered, with_server, invited, is_refused, try_disable,
-  try_login_ending_others, with_meet, try_invite,
+  add_jump, add_referee, invited, is_refused, joined, legal_jump, password_of, referee, signed_in,
+  try_correct, try_countersign, try_disable, try_end_others, try_enter, try_invite, try_login,
+  try_new_password, try_restore, try_withdraw, until_answered, with_meet, with_server,
 }
 
 with scenarios
@@ -246,7 +245,7 @@ test "a phone signs in and ends a tablet that keeps ending the others" {
   with_meet(meet => {
     tablet = meet.ann
     expect try_end_others(tablet).status() == 200
-    reply = try_login_ending_others("ann", password_of("ann"))
+    reply = try_login("ann", password_of("ann"), end_others: true)
     expect reply.status() == 200 and reply.int_at("ended") == 1
     expect not reply.contains("invitations_cancelled")
 
@@ -259,19 +258,19 @@ test "a phone signs in and ends a tablet that keeps ending the others" {
 test "a referee's sign-in ends sessions and cancels codes only if she asks, and is let in" {
   with_meet(meet => {
     code = invited(meet.rita, "dan")
-    expect try_login_ending_others("rita", "a wrong guess").status() == 401
-    plain = try_login_ending_others("rita", password_of("rita"), end_others: false)
+    expect try_login("rita", "a wrong guess", end_others: true).status() == 401
+    plain = try_login("rita", password_of("rita"), end_others: false)
     expect not plain.contains("ended") and not plain.contains("invitations_cancelled")
     older = [meet.rita, meet.rita.with_login(plain)]
     expect older.all(client => is_signed_in(client))
 
-    reply = try_login_ending_others("rita", password_of("rita"))
+    reply = try_login("rita", password_of("rita"), end_others: true)
     expect (reply.int_at("ended"), reply.int_at("invitations_cancelled")) == (2, 1)
     expect not older.any(client => is_signed_in(client))
     expect is_refused(code)
 
     expect try_disable(meet.rita.with_login(reply), "ann").status() == 204
-    expect try_login_ending_others("ann", password_of("ann")).status() == 403
+    expect try_login("ann", password_of("ann"), end_others: true).status() == 403
   })
 }
 
@@ -284,7 +283,7 @@ test "a sign-in that ends the others takes any name that a plain one does" {
       ("ann@example.com", "Ann@Example.com"),
       ("ruth@example.com", "Ruth@Example.com"),
     ] {
-      expect try_login_ending_others(spelling, password_of(name)).status() == 200
+      expect try_login(spelling, password_of(name), end_others: true).status() == 200
     }
   })
 }
@@ -299,12 +298,12 @@ test "a sign-in doesn't count the sessions that had run out" {
 
     _ = signed_in("ann")
     wait(30m)  // The first is now over 24 hours old.
-    expect try_login_ending_others("ann", password_of("ann")).int_at("ended") == 1
+    expect try_login("ann", password_of("ann"), end_others: true).int_at("ended") == 1
 
     wait(2m)
     _ = signed_in("ann")
     wait(59m)  // The one before it has now been idle for over an hour.
-    expect try_login_ending_others("ann", password_of("ann")).int_at("ended") == 1
+    expect try_login("ann", password_of("ann"), end_others: true).int_at("ended") == 1
   })
 }
 
@@ -333,7 +332,7 @@ test "whoever signs in to end the others wins, whatever the tablet sends" {
       () => tasks.all(
         () => List.filled_by(3, _ => mischief.try_from(tablet)),
         () => (
-          until_answered(() => try_login_ending_others("rita", password_of("rita"))),
+          until_answered(() => try_login("rita", password_of("rita"), end_others: true)),
           until_answered(() => meet.ann.get("/marks/1")).body,
         ),
       ),
@@ -347,7 +346,7 @@ test "whoever signs in to end the others wins, whatever the tablet sends" {
     var welcome = reply
     if is_database_slow and reply.status() == 500 {
       // The database stalled once the others had been ended, so there's no token yet.
-      welcome = try_login_ending_others("rita", password_of("rita"))
+      welcome = try_login("rita", password_of("rita"), end_others: true)
     } else {
       expect meet.ann.get("/marks/1").body == shown
     }
@@ -362,7 +361,7 @@ test "of two who sign in at once to end the others, only one is left" {
     tablet = referee()
     replies = simulate(
       only: [],
-      () => tasks.map_index(2, _ => try_login_ending_others("rita", password_of("rita"))),
+      () => tasks.map_index(2, _ => try_login("rita", password_of("rita"), end_others: true)),
     )
 
     expect replies.count(reply => is_signed_in(tablet.with_login(reply))) == 1

@@ -1,9 +1,8 @@
 // Names and reasons, on each route that takes one.
-import json
 import keys
 import server/scenarios { Reply }
 import ./scenes {
-  FreshMeet, try_enter, legal_jump, rows_of, steps_of, try_correct, try_invite, try_restore,
+  legal_jump, rows_of, steps_of, try_add_jump, try_correct, try_enter, try_invite, try_restore,
   try_withdraw, with_meet,
 }
 
@@ -14,18 +13,13 @@ fn blames(reply: Reply, field: Str) -> Bool {
   reply.status() == 400 and reply.contains("\"field\":\"{field}\"")
 }
 
-fn try_add_event(meet: FreshMeet, name: Str) -> Reply {
-  event = json.object().put("name", name).put("kind", "jump").put("wind_limit_mps", 2)
-  meet.rita.post("/events", event.finish())
-}
-
 test "a name or a reason that can't be seen, or has a NUL, is refused by its field" {
   with_meet(meet => {
     for athlete in ["\u{200b} \u{feff}", "A\u{0}"] {
       expect blames(try_enter(meet.ann, meet.jump, legal_jump, athlete), "athlete")
     }
 
-    expect blames(try_add_event(meet, "\u{2060}"), "name")
+    expect blames(try_add_jump(meet.rita, "\u{2060}"), "name")
     invitation = try_invite(meet.rita, "\u{2060}", "official")
     expect blames(invitation, "name") and invitation.text_at("code") == "bad_name"
 
@@ -70,7 +64,7 @@ fn expect_judged_rightly(pieces: [Piece]) {
       ("reason", try_withdraw(rita, 1, if is_legible { 3 } else { 1 }, text)),
       ("reason", try_restore(rita, 2, 1, text)),
       ("athlete", try_enter(rita, jump, legal_jump, text)),
-      ("name", try_add_event(meet, text)),
+      ("name", try_add_jump(rita, text)),
     ]
     if is_legible {
       for (_, reply) in replies { expect reply.status() < 300 }
