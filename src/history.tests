@@ -2,8 +2,9 @@ import keys
 import tasks
 import server/scenarios { Reply, TestClient, anonymous, start }
 import ./scenes {
-  add_sprint, entry, try_enter, joined, legal_jump, rows_of, steps_of, try_correct, try_countersign,
-  is_refused_as_beyond, try_disable, try_offset, try_withdraw, until_answered, with_meet,
+  add_sprint, entry, hand_time, is_refused_as_beyond, joined, legal_jump, rows_of, steps_of,
+  try_correct, try_countersign, try_disable, try_enter, try_offset, try_withdraw, until_answered,
+  with_meet,
 }
 
 with scenarios
@@ -153,6 +154,23 @@ test "a mark that's corrected, certified, corrected again and withdrawn leaves i
 
     expect steps_of(cleo, 1, "step at") == rows_of(cleo, "/history.csv", "step at")
     expect steps_of(cleo, 1, "step").size == 6
+  })
+}
+
+test "a mark that's corrected to another event moves on the list, and only a CSV adds apostrophes" {
+  with_meet(meet => {
+    (cleo, sprint) = (joined("cleo", "clerk"), add_sprint("100 m", 100))
+    _ = try_offset(meet.rita, 100, "0.24")
+    for athlete in ["Ada", "007"] { _ = try_enter(meet.ann, meet.jump, legal_jump, athlete) }
+    for id in 1..=2 { _ = try_countersign(meet.bo, id) }
+    reason = "Two things:\n- event\n- time"
+    _ = try_correct(meet.rita, 1, 1, sprint, hand_time, reason)
+    _ = try_countersign(meet.bo, 1, 2)
+
+    expect rows_of(cleo, "/certified.csv", "id athlete official_mark step")
+      == ["2|'007|7.52|4", "1|Ada|10.44|6"]
+    expect rows_of(cleo, "/history.csv", "reason")[4] == "Two things:\n'- event\n'- time"
+    expect steps_of(cleo, 1, "reason")[2] == reason
   })
 }
 

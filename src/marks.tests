@@ -3,9 +3,9 @@ import tasks
 import server/scenarios
 import server/test_db
 import ./scenes {
-  add_jump, add_referee, add_sprint, hand_time, joined, legal_jump, referee, signed_in, try_correct,
-  try_countersign, try_disable, try_end_others, try_enter, try_offset, try_withdraw, with_meet,
-  with_server,
+  add_jump, add_referee, add_sprint, blames, hand_time, joined, legal_jump, referee, rows_of,
+  signed_in, try_correct, try_countersign, try_disable, try_end_others, try_enter, try_offset,
+  try_withdraw, with_meet, with_server,
 }
 
 with scenarios
@@ -113,6 +113,43 @@ test "a retry doesn't enter a mark twice, even if a reply is lost" {
     _ = simulate(only: [:lost_reply], () => try_enter(ann, jump, legal_jump))
     expect try_enter(ann, jump, legal_jump).status() == 201
     expect ann.get("/marks").int_at("items.size") == 1
+  })
+}
+
+test "a key stands for one official's one entry, and a retry is shown the mark as it now stands" {
+  with_meet(meet => {
+    ann = meet.ann.with_header("idempotency-key", "k")
+    bo = meet.bo.with_header("idempotency-key", "k")
+    expect try_enter(ann, meet.jump, legal_jump, "Dee").int_at("id") == 1
+    reused = try_enter(ann, meet.jump, legal_jump, "Eve")
+    expect reused.status() == 409 and reused.text_at("code") == "key_reused"
+    expect try_enter(bo, meet.jump, legal_jump, "Dee").int_at("id") == 2
+
+    _ = try_correct(meet.rita, 1, 1, meet.jump, legal_jump, athlete: "Dee Lee")
+    retried = try_enter(ann, meet.jump, legal_jump, "Dee")
+    expect retried.status() == 201 and retried.int_at("revision") == 2
+    expect retried.text_at("athlete") == "Dee Lee"
+
+    _ = try_withdraw(meet.rita, 1, 2)
+    late = try_enter(ann, meet.jump, legal_jump, "Dee")
+    expect late.status() == 409 and late.text_at("code") == "already_done"
+    expect rows_of(meet.rita, "/history.csv", "step").size == 4
+  })
+}
+
+test "marks are listed by their event and their status together" {
+  with_meet(meet => {
+    (ann, long, triple) = (meet.ann, meet.jump, add_jump("Triple jump"))
+    for event in [long, long, triple, triple] { _ = try_enter(ann, event, legal_jump) }
+    for id in [1, 3] { _ = try_countersign(meet.bo, id) }
+    for (status, id) in [("pending", 4), ("certified", 3)] {
+      page = ann.get("/marks?event_id={triple}&status={status}")
+      expect page.int_at("items.size") == 1 and page.int_at("items.0.id") == id
+    }
+
+    unknown = ann.get("/marks?event_id=99")
+    expect unknown.status() == 200 and unknown.int_at("items.size") == 0
+    expect blames(ann.get("/marks?status=withdrawn"), "status")
   })
 }
 

@@ -3,9 +3,9 @@ import keys
 import tasks
 import server/scenarios { Reply, anonymous, start, wait }
 import ./scenes {
-  FreshMeet, add_jump, add_referee, add_sprint, try_enter, hand_time, joined, legal_jump, rows_of,
-  signed_in, steps_of, try_correct, try_countersign, try_disable, try_offset, try_restore,
-  try_withdraw, until_answered, with_meet,
+  FreshMeet, add_jump, add_referee, add_sprint, blames, hand_time, joined, legal_jump, rows_of,
+  signed_in, steps_of, try_correct, try_countersign, try_disable, try_enter, try_offset,
+  try_restore, try_withdraw, until_answered, with_meet,
 }
 
 with scenarios
@@ -97,6 +97,25 @@ test "a restoration that's refused changes nothing" {
 
     expect ann.get("/marks/1").status() == 404
     expect rows_of(ann, "/history.csv", "step action") == ["1|entered", "2|withdrawn"]
+  })
+}
+
+test "a withdrawal and a restoration take the same fields, and are refused alike" {
+  with_meet(meet => {
+    _ = try_enter(meet.ann, meet.jump, legal_jump)
+    for verb in ["withdraw", "restore"] {
+      path = "/marks/1/{verb}"
+      expect blames(meet.rita.post(path, `{"reason":"Foul"}`), "revision")
+      extra = meet.rita.post(path, `{"revision":1,"reason":"Foul","more":1}`)
+      expect extra.status() == 400 and extra.text_at("code") == "unknown_name"
+
+      refusal = meet.ann.post(path, `{"revision":1,"reason":"Foul"}`)
+      expect refusal.status() == 403
+      expect refusal.text_at("error") == "only a referee can {verb} a mark"
+      if verb == "withdraw" { expect try_withdraw(meet.rita, 1).status() == 204 }
+    }
+
+    expect rows_of(meet.ann, "/history.csv", "step").size == 2
   })
 }
 

@@ -7,7 +7,7 @@ import sql
 import server/db { Db, Schema }
 import server/scenarios { Reply, TestClient, anonymous, as_user, start, wait }
 import server/test_db
-import ./athletics { WindLimit }
+import ./athletics { Wind }
 import ./database
 import ./main
 
@@ -117,15 +117,19 @@ pub fn try_disable(by: TestClient, name: Str) -> Reply {
   by.post("/people/{person(referee(), name).id}/disable", "")
 }
 
+pub fn try_add_sprint(by: TestClient, name: Str, distance_m: Int, limit: Wind = 2.0) -> Reply {
+  event = json.object().put("name", name).put("kind", "sprint").put("distance_m", distance_m)
+  by.post("/events", event.put("wind_limit_mps", limit).finish())
+}
+
 pub fn try_add_jump(by: TestClient, name: Str) -> Reply {
   event = json.object().put("name", name).put("kind", "jump").put("wind_limit_mps", 2)
   by.post("/events", event.finish())
 }
 
 // These two sign the referee in afresh, and return the event's id.
-pub fn add_sprint(name: Str, distance_m: Int, wind_limit_mps: WindLimit = 2.0) -> Int {
-  event = json.object().put("name", name).put("kind", "sprint").put("distance_m", distance_m)
-  referee().post("/events", event.put("wind_limit_mps", wind_limit_mps).finish()).int_at("id")
+pub fn add_sprint(name: Str, distance_m: Int, limit: Wind = 2.0) -> Int {
+  try_add_sprint(referee(), name, distance_m, limit).int_at("id")
 }
 
 pub fn add_jump(name: Str) -> Int { try_add_jump(referee(), name).int_at("id") }
@@ -193,6 +197,10 @@ pub fn rows_of(reader: TestClient, path: Str, names: Str) -> List<Text> {
   expect rows.all(cells => cells.size == rows[0].size)
   columns = names.words().map(name => rows[0].find(name) else panic("no column has that name"))
   rows[1..].map(cells => columns.map(at => cells[at]).join("|"))
+}
+
+pub fn blames(reply: Reply, field: Str) -> Bool {
+  reply.status() == 400 and reply.contains("\"field\":\"{field}\"")
 }
 
 // Says whether a request for the history was refused for an `after` above the step `last`.

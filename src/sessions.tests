@@ -3,9 +3,9 @@ import tasks
 import server/scenarios { Reply, TestClient, anonymous, kill, start, wait }
 import server/two_worlds
 import ./scenes {
-  add_jump, add_referee, invited, is_refused, joined, legal_jump, password_of, referee, signed_in,
-  try_correct, try_countersign, try_disable, try_end_others, try_enter, try_invite, try_login,
-  try_new_password, try_restore, try_withdraw, until_answered, with_meet, with_server,
+  add_jump, add_referee, blames, invited, is_refused, joined, legal_jump, password_of, referee,
+  signed_in, try_correct, try_countersign, try_disable, try_end_others, try_enter, try_invite,
+  try_login, try_new_password, try_restore, try_withdraw, until_answered, with_meet, with_server,
 }
 
 with scenarios
@@ -252,6 +252,24 @@ test "a phone signs in and ends a tablet that keeps ending the others" {
     expect try_end_others(tablet).status() == 401
     expect tablet.with_login(reply).get("/sessions").int_at("items.size") == 1
     expect is_signed_in(meet.bo)
+  })
+}
+
+test "`end_others` has to be true or false" {
+  with_meet(meet => {
+    login = json.object().put("name", "ann").put("password", password_of("ann"))
+    expect blames(anonymous().post("/login", login.put("end_others", "yes").finish()), "end_others")
+    expect is_signed_in(meet.ann)
+  })
+}
+
+test "a tablet that uses up its guesses at the old password doesn't hold up the sign-in" {
+  with_meet(meet => {
+    tablet = meet.ann
+    while try_new_password(tablet, "a wrong guess").status() != 429 {}
+    reply = try_login("ann", password_of("ann"), end_others: true)
+    expect reply.status() == 200 and reply.int_at("ended") == 1
+    expect not is_signed_in(tablet)
   })
 }
 

@@ -1,17 +1,13 @@
 // Names and reasons, on each route that takes one.
 import keys
-import server/scenarios { Reply }
+import server/scenarios
 import ./scenes {
-  legal_jump, rows_of, steps_of, try_add_jump, try_correct, try_enter, try_invite, try_restore,
-  try_withdraw, with_meet,
+  blames, hand_time, legal_jump, rows_of, steps_of, try_add_jump, try_correct, try_enter,
+  try_invite, try_restore, try_withdraw, with_meet,
 }
 
 with scenarios
 with Keys, keys.KeyChecks = scenes.fake_keys()
-
-fn blames(reply: Reply, field: Str) -> Bool {
-  reply.status() == 400 and reply.contains("\"field\":\"{field}\"")
-}
 
 test "a name or a reason that can't be seen, or has a NUL, is refused by its field" {
   with_meet(meet => {
@@ -28,6 +24,30 @@ test "a name or a reason that can't be seen, or has a NUL, is refused by its fie
     expect blames(try_correct(meet.rita, 1, 1, meet.jump, legal_jump, "\u{1}"), "reason")
     expect blames(try_withdraw(meet.rita, 1, 1, "\u{1}"), "reason")
     expect rows_of(meet.ann, "/history.csv", "step") == ["1"]
+  })
+}
+
+test "a name that's refused is told which rule it broke" {
+  with_meet(meet => {
+    (ann, rita, jump) = (meet.ann, meet.rita, meet.jump)
+    (wrong_size, illegible) =
+      ("must have 1 to 200 characters", "must have a visible character, and no NUL")
+    for (reply, field, rule) in [
+      (try_enter(ann, jump, legal_jump, " "), "athlete", wrong_size),
+      (try_enter(ann, jump, legal_jump, "a".repeat(201)), "athlete", wrong_size),
+      (try_enter(ann, jump, legal_jump, "\u{200b}"), "athlete", illegible),
+      (try_add_jump(rita, " "), "name", illegible),
+      (try_add_jump(rita, "a".repeat(201)), "name", wrong_size),
+    ] {
+      expect blames(reply, field) and reply.text_at("error") == "{field}: {rule}"
+    }
+  })
+}
+
+test "an athlete who can't be seen is refused after an unknown event, and before an unsuited entry" {
+  with_meet(meet => {
+    expect blames(try_enter(meet.ann, 99, legal_jump, "\u{200b}"), "event_id")
+    expect blames(try_enter(meet.ann, meet.jump, hand_time, "\u{200b}"), "athlete")
   })
 }
 
