@@ -76,7 +76,7 @@ fn enter(official: Official, edit tx: Tx, entry: Entry) -> Saved {
 
   mark = judge_for_event(edit tx, entry)
   id = decisions.new_id(edit tx)
-  decisions.update(edit tx, official, id, (decision, signer, _) => decision.enter(signer, mark))
+  decisions.update(edit tx, official, id, :enter(mark))
   saved(id)
 }
 
@@ -86,10 +86,7 @@ data Seen is Json { revision: Int }
 fn countersign(official: Official, edit tx: Tx, id: Int, seen: Seen) -> Saved {
   claim before Decision.countersign(_, _, revision) { revision == seen.revision }
 
-  decisions.update(edit tx, official, id, (decision, signer, _) => {
-    decision.countersign(signer, seen.revision)
-  })
-
+  decisions.update(edit tx, official, id, :countersign(seen.revision))
   saved(id)
 }
 
@@ -104,50 +101,41 @@ fn correct(official: Official, edit tx: Tx, id: Int, correction: Correction) -> 
   }
 
   mark = judge_for_event(edit tx, correction.entry.value)
-  decisions.update(edit tx, official, id, (decision, signer, _) => {
-    decision.correct(signer, correction.revision, mark, correction.reason)
-  })
-
+  decisions.update(edit tx, official, id, :correct(correction.revision, mark, correction.reason))
   saved(id)
 }
 
-data Withdrawal is Json { revision: Int, reason: Reason }
+// The revision that a referee withdraws or restores, and why.
+data Ruling is Json { revision: Int, reason: Reason }
 
-fn withdraw(official: Official, edit tx: Tx, id: Int, withdrawal: Withdrawal) {
+fn withdraw(official: Official, edit tx: Tx, id: Int, ruling: Ruling) {
   claim before Decision.withdraw(_, _, revision, reason) {
-    revision == withdrawal.revision and reason == withdrawal.reason
+    revision == ruling.revision and reason == ruling.reason
   }
 
-  decisions.update(edit tx, official, id, (decision, signer, _) => {
-    decision.withdraw(signer, withdrawal.revision, withdrawal.reason)
-  })
+  decisions.update(edit tx, official, id, :withdraw(ruling.revision, ruling.reason))
 }
 
-// `revision` is the one that was withdrawn.
-data Restoration is Json { revision: Int, reason: Reason }
-
-fn restore(official: Official, edit tx: Tx, id: Int, restoration: Restoration) -> Saved {
+fn restore(official: Official, edit tx: Tx, id: Int, ruling: Ruling) -> Saved {
   claim before Decision.restore(_, _, revision, reason, _, _) {
-    revision == restoration.revision and reason == restoration.reason
+    revision == ruling.revision and reason == ruling.reason
   }
 
   // It changes just the mark that was named, and from that mark's own history.
   claim decisions.update.calls.size <= 1
-  claim before decisions.update(_, _, changed, _, given) {
+  claim before decisions.update(_, _, changed, change) {
     changed == id
+      and change is :restore(_, _, given, _)
       and any steps.last_signings(_, mark_id) returned found { mark_id == id and found == given }
   }
 
-  history = steps.last_signings(edit tx, id)
-  terms = if history.first() is some(last) {
+  signings = steps.last_signings(edit tx, id)
+  terms = if signings.first() is some(last) {
     find_terms(edit tx, last.mark.entry.event_id)
   } else {
     none
   }
 
-  decisions.update(edit tx, official, id, (decision, signer, signings) => {
-    decision.restore(signer, restoration.revision, restoration.reason, signings, terms)
-  }, history)
-
+  decisions.update(edit tx, official, id, :restore(ruling.revision, ruling.reason, signings, terms))
   saved(id)
 }

@@ -1,6 +1,25 @@
 // The five changes to a decision. Each returns the step that records it.
 part of decisions
 
+// `seen` is the revision that the signer has read. A restoration also has the mark's last signings,
+// and its event's terms as they are today.
+pub type Change =
+  | enter(mark: Mark)
+  | countersign(seen: Int)
+  | correct(seen: Int, mark: Mark, reason: Reason)
+  | withdraw(seen: Int, reason: Reason)
+  | restore(seen: Int, reason: Reason, signings: Signings, terms: Terms?)
+
+fn Decision.apply(edit self, signer: Signer, change: Change) -> Step {
+  match change {
+    :enter(mark) => @enter(signer, mark)
+    :countersign(seen) => @countersign(signer, seen)
+    :correct(seen, mark, reason) => @correct(signer, seen, mark, reason)
+    :withdraw(seen, reason) => @withdraw(signer, seen, reason)
+    :restore(seen, reason, signings, terms) => @restore(signer, seen, reason, signings, terms)
+  }
+}
+
 // Returns `change` if the mark is on the clerk's ordinary list.
 fn Decision.if_listed(self, change: ListChange) -> ListChange? {
   if @is_certified() and @current?.mark.verdict == :eligible { change } else { none }
@@ -20,7 +39,7 @@ spec fn is_newly_entered(decision: Decision, signer: Signer, mark: Mark) -> Bool
 }
 
 // Whoever enters a mark is the first to sign it.
-pub fn Decision.enter(edit self, signer: Signer, mark: Mark) -> Step {
+fn Decision.enter(edit self, signer: Signer, mark: Mark) -> Step {
   require @current is none
   claim is_newly_entered(self, signer, mark)
 
@@ -36,8 +55,7 @@ fn Decision.begin_revision(edit self, signer: Signer, take revision: Revision) {
   @signatures[signer.id] = Signature { capacity: :entered, signed_at: signer.now }
 }
 
-// `seen` is the revision that the signer has read.
-pub fn Decision.countersign(edit self, signer: Signer, seen: Int) -> Step {
+fn Decision.countersign(edit self, signer: Signer, seen: Int) -> Step {
   claim succeeds
     == (old @current is some(current)
       and current.revision == seen
@@ -80,7 +98,7 @@ pub fn Decision.countersign(edit self, signer: Signer, seen: Int) -> Step {
 }
 
 // Replaces the mark, which then needs a new countersignature.
-pub fn Decision.correct(edit self, signer: Signer, seen: Int, mark: Mark, reason: Reason) -> Step {
+fn Decision.correct(edit self, signer: Signer, seen: Int, mark: Mark, reason: Reason) -> Step {
   claim succeeds
     == (old @current is some(before)
       and before.revision == seen
@@ -107,7 +125,7 @@ pub fn Decision.correct(edit self, signer: Signer, seen: Int, mark: Mark, reason
   step
 }
 
-pub fn Decision.withdraw(edit self, signer: Signer, seen: Int, reason: Reason) -> Step {
+fn Decision.withdraw(edit self, signer: Signer, seen: Int, reason: Reason) -> Step {
   claim succeeds == (signer.is_referee and old @current is some(before) and before.revision == seen)
   claim if succeeds {
     @current is none and @signatures.is_empty() and result.reason == reason
@@ -120,16 +138,16 @@ pub fn Decision.withdraw(edit self, signer: Signer, seen: Int, reason: Reason) -
   step
 }
 
-// Says that a decision is the newest revision in `history`, signed by just those who signed that
+// Says that a decision is the newest revision in `signings`, signed by just those who signed that
 // revision, each as and when they did.
-spec fn is_as_last_signed(decision: Decision, history: Signings) -> Bool {
-  history.first() is some(last)
+spec fn is_as_last_signed(decision: Decision, signings: Signings) -> Bool {
+  signings.first() is some(last)
     and decision.current == Revision { mark: last.mark, revision: last.revision }
-    and (every step in history {
+    and (every step in signings {
       step.revision != last.revision or decision.signatures.has(step.official_id)
     })
     and every id, signature in decision.signatures {
-      any step in history {
+      any step in signings {
         step.revision == last.revision
           and step.official_id == id
           and step.at == signature.signed_at
@@ -138,23 +156,23 @@ spec fn is_as_last_signed(decision: Decision, history: Signings) -> Bool {
     }
 }
 
-// Undoes a withdrawal. `terms` are those of the mark's event today.
-pub fn Decision.restore(
+// Undoes a withdrawal.
+fn Decision.restore(
   edit self,
   signer: Signer,
   seen: Int,
   reason: Reason,
-  history: Signings,
+  signings: Signings,
   terms: Terms?,
 ) -> Step {
   claim succeeds
     == (signer.is_referee
       and old @current is none
-      and history.first() is some(last)
+      and signings.first() is some(last)
       and last.revision == seen
       and judging.still_stands(last.mark, terms))
   claim if succeeds {
-    is_as_last_signed(self, history) and result.action == :restored and result.reason == reason
+    is_as_last_signed(self, signings) and result.action == :restored and result.reason == reason
   }
 
   if not signer.is_referee { fail error.forbidden("only a referee can restore a mark") }
@@ -162,7 +180,7 @@ pub fn Decision.restore(
     fail error.conflict("the mark isn't withdrawn", code: "not_withdrawn")
   }
 
-  withdrawn = last_signed(history)
+  withdrawn = last_signed(signings)
   restored = withdrawn.current else fail error.not_found()
   if restored.revision != seen {
     fail error.conflict(
@@ -176,11 +194,11 @@ pub fn Decision.restore(
   Step { ..signer.step(:restored, restored, @if_listed(:added)), reason }
 }
 
-// Returns the newest revision in `history`, with its own signatures.
-fn last_signed(history: Signings) -> Decision {
-  last = history.first() else return Decision {}
+// Returns the newest revision in `signings`, with its own signatures.
+fn last_signed(signings: Signings) -> Decision {
+  last = signings.first() else return Decision {}
   var signatures = Map<Text, Signature>()
-  for step in history {
+  for step in signings {
     if step.revision == last.revision and capacity_of(step.action) is some(capacity) {
       signatures[step.official_id] = Signature { capacity, signed_at: step.at }
     }

@@ -1,6 +1,42 @@
 // The rules that changes to a decision keep, including any that are added later.
 part of decisions
 
+// ## The rules on signing
+
+// Nobody signs for someone else, or changes a mark under someone else's signature.
+spec fn signs_for_nobody_else(signer: Signer, before: Decision, after: Decision) -> Bool {
+  every id: Text {
+    if id != signer.id and after.signatures.get(id) is some(signature) {
+      before.signatures.get(id) == some(signature) and after.current == before.current
+    }
+  }
+}
+
+// Nobody adds their signature beside one that they may have made from an earlier account.
+spec fn joins_no_earlier_account(signer: Signer, before: Decision, after: Decision) -> Bool {
+  every id: Text {
+    if id != signer.id and after.signatures.has(id) and may_have_been(signer, id) {
+      after.signatures.has(signer.id) == before.signatures.has(signer.id)
+    }
+  }
+}
+
+// A mark never becomes certified on the word of a referee who has been disabled.
+spec fn relies_on_no_disabled_referee(signer: Signer, before: Decision, after: Decision) -> Bool {
+  every id: Text {
+    if after.is_certified() and not before.is_certified() {
+      id == signer.id or not after.signatures.has(id) or signer.disabled.get(id) != :referee
+    }
+  }
+}
+
+// No signature carries over to another revision, not even the caller's own.
+spec fn carries_no_signature_over(before: Decision, after: Decision) -> Bool {
+  after.current == before.current or not after.is_certified()
+}
+
+// ## The rules on every change
+
 // The clerk's rule, which goes by the signatures and the reading, and not by a verdict.
 spec fn is_on_list(decision: Decision) -> Bool {
   decision.signatures.size >= 2
@@ -25,50 +61,23 @@ spec fn is_told_by(step: Step, before: Decision, after: Decision) -> Bool {
   }
 }
 
-// These claims are proved of every change that the program passes to `update`.
-fn keep_rules(
-  edit decision: Decision,
-  signer: Signer,
-  history: Signings,
-  change: pure fn(edit Decision, Signer, Signings) -> Step fails error.Error,
-) -> Step {
+// Every change is made through this, so these claims hold of them all.
+fn keep_rules(edit decision: Decision, signer: Signer, change: Change) -> Step {
   claim if succeeds and (old decision).is_valid() { decision.is_valid() }
 
-  // Only a referee brings a mark back, and only with the signatures that it had. That signs
-  // nothing, so the rules on signing are about all other changes.
-  claim if succeeds and result.action == :restored {
-    signer.is_referee and (old decision).current is none and is_as_last_signed(decision, history)
-  }
-
-  // Nobody signs for someone else, or changes a mark under someone else's signature.
-  claim every id: Text {
-    if succeeds
-        and result.action != :restored
-        and id != signer.id
-        and decision.signatures.get(id) is some(signature) {
-      (old decision).signatures.get(id) == some(signature)
-        and decision.current == (old decision).current
-    }
-  }
-
-  // Nobody adds their signature beside one that they may have made from an earlier account.
-  claim every id: Text {
-    if succeeds
-        and result.action != :restored
-        and id != signer.id
-        and decision.signatures.has(id)
-        and may_have_been(signer, id) {
-      decision.signatures.has(signer.id) == (old decision).signatures.has(signer.id)
-    }
-  }
-
-  // A mark never becomes certified on the word of a referee who has been disabled.
-  claim every id: Text {
-    if succeeds
-        and result.action != :restored
-        and decision.is_certified()
-        and not (old decision).is_certified() {
-      id == signer.id or not decision.signatures.has(id) or signer.disabled.get(id) != :referee
+  // Only a referee brings a mark back, and only with the signatures that it had. Any other change
+  // keeps the rules on signing.
+  claim if succeeds {
+    if result.action == :restored {
+      signer.is_referee
+        and (old decision).current is none
+        and change is :restore(_, _, signings, _)
+        and is_as_last_signed(decision, signings)
+    } else {
+      signs_for_nobody_else(signer, old decision, decision)
+        and joins_no_earlier_account(signer, old decision, decision)
+        and relies_on_no_disabled_referee(signer, old decision, decision)
+        and carries_no_signature_over(old decision, decision)
     }
   }
 
@@ -86,11 +95,6 @@ fn keep_rules(
   // Only a referee makes a mark disappear.
   claim if succeeds and (old decision).current is not none and not signer.is_referee {
     decision.current is not none
-  }
-
-  // No signature carries over to another revision, not even the caller's own.
-  claim if succeeds and result.action != :restored and decision.current != (old decision).current {
-    not decision.is_certified()
   }
 
   // The step says who did what, and why if that was to correct, withdraw or restore the mark.
@@ -113,5 +117,5 @@ fn keep_rules(
     decision == old decision
   }
 
-  change(edit decision, signer, history)
+  decision.apply(signer, change)
 }

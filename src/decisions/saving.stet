@@ -16,16 +16,10 @@ fn disabled_accounts(edit tx: Tx) -> Map<Text, Role> {
   Map.of(disabled, account => (account.id, Role.all[account.role]))
 }
 
-// `history` is passed on to `change`, and only a restoration needs any.
-pub fn update(
-  edit tx: Tx,
-  official: Official,
-  id: Int,
-  change: pure fn(edit Decision, Signer, Signings) -> Step fails error.Error,
-  history: Signings = [],
-) {
+// This is the only way to write a mark or a signature.
+pub fn update(edit tx: Tx, official: Official, id: Int, change: Change) {
   // A change is made in its caller's name and with their rank.
-  claim before keep_rules(_, signer, _, _) {
+  claim before keep_rules(_, signer, _) {
     signer.id == official.caller.id
       and signer.is_referee == (official.caller.role >= Int(Role.referee))
   }
@@ -33,7 +27,7 @@ pub fn update(
   // Each change records one step, which is the one that `keep_rules` gave.
   claim if succeeds { steps.record.calls.size == 1 }
   claim before steps.record(_, mark_id, recorded) {
-    mark_id == id and any keep_rules(_, _, _, _) returned given { given == recorded }
+    mark_id == id and any keep_rules(_, _, _) returned given { given == recorded }
   }
 
   signer = Signer {
@@ -52,12 +46,12 @@ pub fn update(
     Decision.is_valid,
     decision => {
       // What's saved is what `keep_rules` made of what was loaded.
-      claim before keep_rules(loaded, _, _, _) { loaded == old decision }
+      claim before keep_rules(loaded, _, _) { loaded == old decision }
       claim if succeeds {
-        any keep_rules(changed, _, _, _) returned _ { changed == decision }
+        any keep_rules(changed, _, _) returned _ { changed == decision }
       }
 
-      keep_rules(edit decision, signer, history, change)
+      keep_rules(edit decision, signer, change)
     },
   )
 
