@@ -1,7 +1,7 @@
 // Who is calling, and which tables they may reach.
 import json { Json }
 import sql
-import server/http { SignedIn, Staff }
+import server/http { Staff }
 import server/members
 import server/members_sql
 import server/row_ids
@@ -23,7 +23,7 @@ expect official_rank == Int(Role.official)
 pub type Official = verbs.HasRole<Text, official_rank>
 pub type Referee = Staff<Text>
 
-pub fn is_referee(caller: SignedIn<Text>) -> Bool { caller.role >= Int(Role.referee) }
+pub fn is_referee(role: Int) -> Bool { role >= Int(Role.referee) }
 
 // The tablets are shared, so a session that's forgotten on one has to end soon by itself.
 pub const accounts = members_sql.Accounts {

@@ -32,7 +32,7 @@ pub fn update(edit tx: Tx, official: Official, id: Int, change: Change) {
 
   signer = Signer {
     id: official.caller.id,
-    is_referee: access.is_referee(official.caller),
+    is_referee: access.is_referee(official.caller.role),
     now: Clock.now(),
     disabled: disabled_accounts(edit tx),
   }
