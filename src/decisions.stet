@@ -8,7 +8,8 @@ import server/db { Tx }
 import server/db_group
 import ./access { Official, Role }
 import ./judging { Mark, Terms }
-import ./steps { Action, ListChange, Reason, Signings, Step }
+import ./steps { Action, ListChange, Signings, Step }
+import ./wording { Reason }
 
 // The mark as it now stands. A signer names the revision that they've read.
 pub data Revision is Row { mark: Mark, revision: Int }

@@ -9,7 +9,7 @@ import server/row_ids { Id }
 import server/verbs { Verbs }
 import ./access { Events, Official, Referee }
 import ./athletics { Discipline, Offset, WindLimit }
-import ./wording { Legible }
+import ./wording { EventName }
 
 pub fn add_routes(edit router: http.Router<Text>) {
   router.read("GET /events", list_events)
@@ -18,8 +18,6 @@ pub fn add_routes(edit router: http.Router<Text>) {
   router.read("GET /offsets", list_offsets)
   router.change("PUT /offsets/:distance_m", set_offset)
 }
-
-type EventName = Legible where it.char_count() <= 200, "must have 1 to 200 characters"
 
 type Distance = Int where 1 <= it <= 10_000
 

@@ -2,16 +2,11 @@
 import error
 import json { Json }
 import sql { Row }
-import unicode
 import ./athletics {
   Discipline, Hundredths, Metres, Offset, Seconds, Timing, Verdict, WindLimit, WindReading,
   is_rounded_up,
 }
-import ./wording { Legible, is_legible }
-
-// A saved mark is read with this too, so it's `judge` that holds a new one's name to `Legible`.
-pub type Athlete = Text
-  where it.char_count() <= 200 and not unicode.trim(it).is_empty(), "must have 1 to 200 characters"
+import ./wording { Athlete, is_legible }
 
 // A sprint has `seconds` and `timing`, and a jump has `metres`.
 pub data Entry is Json, Row {
@@ -76,11 +71,7 @@ pub fn judge(entry: Entry, terms: Terms) -> Mark {
 
   claim if succeeds and entry.metres is some(metres) { result.official_mark == metres }
 
-  _ = error.check_field(
-    "athlete",
-    Legible.of(entry.athlete),
-    "must have a visible character, and no NUL",
-  )
+  wording.check_new_athlete(entry.athlete)
   (official_mark, offset_seconds) = convert(entry, terms)
   Mark {
     entry,

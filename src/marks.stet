@@ -10,7 +10,8 @@ import ./access { Official }
 import ./decisions { Decision }
 import ./judging { Entry, Mark, Terms }
 import ./reports { Report, Status, View }
-import ./steps { Reason }
+import ./steps
+import ./wording { Reason }
 
 // A request that's sent again with the same idempotency-key isn't done twice, and is shown the
 // decision as it then stands.

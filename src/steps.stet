@@ -6,13 +6,10 @@ import server/db { Tx }
 import server/row
 import ./access
 import ./judging { Entry, Mark }
-import ./wording { Legible }
 
 pub type Action = entered | countersigned | corrected | withdrawn | restored
 pub Action is Json
 pub Action is Row
-
-pub type Reason = Legible where it.char_count() <= 500, "must have 1 to 500 characters"
 
 // An entry's fields, in the order in which a correction lists those that it changed.
 pub type Field = event_id | athlete | seconds | timing | metres | wind_mps
@@ -41,7 +38,7 @@ pub data Step is Row {
   action: Action,
   official_id: Text,
   at: Moment,
-  reason: Text? = none,  // An older version's may not be a `Reason`.
+  reason: Text? = none,  // A saved one may not be a `wording.Reason`.
   revision: Int,
   changed: List<Field>? = none,
   list: ListChange?,
