@@ -11,8 +11,9 @@ import server/verbs
 // ## Callers
 
 // In order of rank, since the library knows a role by its number. Each may do all that the ones
-// before it may. A clerk only downloads the certified list, an official signs decisions, and a
-// referee also sets up the meet.
+// before it may. A clerk reads the certified list and the history, and an official enters, corrects
+// and countersigns marks. A referee sets up the meet and its people, and withdraws and restores
+// marks.
 pub type Role = clerk | official | referee
 pub Role is Json
 
@@ -59,7 +60,7 @@ Offsets is tables.Shared { name = "hand_offset" }
 pub fn offsets() -> sql.Rows<Offsets> { Offsets.rows().read_only() }
 pub fn offsets_to_edit(_: Referee) -> sql.Writable<Offsets, sql.Everyone> { Offsets.rows() }
 
-// These two can only be read from here. decisions.stet writes them.
+// These two can only be read from here. `decisions.update` writes them.
 
 pub type Marks {}
 Marks is tables.Shared { name = "mark" }

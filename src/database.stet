@@ -1,4 +1,17 @@
 // The meet's tables. The tests check every statement in the program against them.
+//
+// Besides the tables' keys and their checks on single columns, these rules are in force once every
+// migration has run. Keep this list up to date when you add or drop one.
+//
+//   event        only_sprints_have_distances
+//   hand_offset  offset_in_use_is_fixed
+//   mark         verdict_follows_wind, official_mark_follows_entry
+//                mark_suits_its_event, offset_is_for_its_distance
+//                mark_comes_with_its_step, revision_has_its_step, mark_goes_with_its_step
+//   signature    signature_has_a_signing_step, signature_changes_with_its_step,
+//                signature_goes_with_its_step
+//   step         step_is_never_altered, step_is_never_lost
+//                step_mark_id_revision_action_key, as `allow_restored_steps` left it
 import server/db
 import server/db_group
 import server/db_rules
@@ -9,8 +22,8 @@ import server/session_sql
 
 pub type Migrations {}
 
-// At startup the server runs any of these that it hasn't run before. To change a table, add a step
-// at the end, and never edit one that has run.
+// At startup the server runs any of these that it hasn't run before. To change a table, add a
+// migration at the end, and never edit one that has run.
 pub Migrations is db.Schema {
   steps = [
     db.app_id("3472eacfc7a804ee"),
@@ -147,7 +160,7 @@ pub Migrations is db.Schema {
     ).block_rollback(),
     db_rules.on_update("step_is_never_altered", "step", "false"),
     db_rules.on_delete("step_is_never_lost", "step", "false"),
-    // These three also stop an older build that's still serving.
+    // Dropped below, in favor of `signature_has_a_signing_step`.
     db_rules.on_insert(
       "signature_has_its_step",
       "signature",
@@ -168,13 +181,15 @@ pub Migrations is db.Schema {
           where step.mark_id = new.id and step.revision = new.revision and step.action = 'corrected')
         """,
     ),
+    // Dropped below, in favor of `mark_goes_with_its_step`.
     db_rules.on_delete(
       "withdrawal_has_its_step",
       "mark",
       "exists (select 1 from step where step.mark_id = old.id and step.action = 'withdrawn')",
     ),
-    // This follows the rules above, so that an older build can't change a mark once it has run. Two
-    // servers' clocks may differ, so a countersignature is never put before its own entry.
+    // This follows the rules above, so that an older build that's still serving can't change a mark
+    // once it has run. Two servers' clocks may differ, so a countersignature is never put before
+    // its own entry.
     db.step(
       "make_steps_of_signatures",
       """

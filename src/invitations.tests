@@ -140,7 +140,7 @@ type Referee = rita | ruth
 type Caller = rita | ruth | ann | cleo  // Ann is an official, and Cleo a clerk.
 type Invitee = dee | eve | fay
 
-type Step =
+type Request =
   | invite(by: Referee, invitee: Invitee)
   | join(invitee: Invitee)
   | disable(invitee: Invitee)
@@ -150,7 +150,7 @@ type Step =
   | sign_out(by: Caller)
   | wait_four_days
 
-type Steps = List<Step> where it.size <= 10
+type Requests = List<Request> where it.size <= 10
 
 data Code { text: Text, days_old: Int = 0 }
 
@@ -161,8 +161,8 @@ data Invitations {
   closed: Set<Invitee> = Set(),
 }
 
-fn Invitations.take_step(edit self, step: Step) {
-  match step {
+fn Invitations.send(edit self, request: Request) {
+  match request {
     :invite(by, invitee) => {
       reply = try_invite(signed_in(by.name), invitee.name, "official")
       expect reply.status() == if @closed.has(invitee) { 409 } else { 201 }
@@ -217,20 +217,20 @@ fn Invitations.take_step(edit self, step: Step) {
 }
 
 test "a code works until it's used, replaced, too old or cancelled, and never after" (
-  steps: Steps,
+  requests: Requests,
 ) {
   set_time_limit(5m)
   with_server(() => {
     add_referee("ruth")
     _ = (joined("ann"), joined("cleo", "clerk"))
     var model = Invitations {}
-    for invitee in Invitee.all { model.take_step(:invite(:rita, invitee)) }
-    for step in steps { model.take_step(step) }
+    for invitee in Invitee.all { model.send(:invite(:rita, invitee)) }
+    for request in requests { model.send(request) }
 
     for code in model.made {
       if not model.working.any((_, each) => each.text == code) { expect is_refused(code) }
     }
 
-    for invitee in Invitee.all { model.take_step(:join(invitee)) }
+    for invitee in Invitee.all { model.send(:join(invitee)) }
   })
 }

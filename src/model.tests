@@ -29,8 +29,8 @@ type Reading = Int where -2 <= it <= 41
 type Amount = Int where 9_990 <= it <= 10_010
 data Attempt { event: Event, amount: Amount, is_by_hand: Bool, wind: Reading? }
 
-// A step names its mark by a position, which wraps around.
-type Step =
+// A request names its mark by a position, which wraps around.
+type Request =
   | enter(by: Official, attempt: Attempt)
   | countersign(by: Official, position: u8, is_stale: Bool)
   | correct(by: Official, position: u8, is_stale: Bool, attempt: Attempt)
@@ -39,7 +39,7 @@ type Step =
   | set_offset(is_for_200_m: Bool, thousandths: u8)
   | disable_rita
 
-type Steps = List<Step> where it.size <= 12
+type Requests = List<Request> where it.size <= 12
 
 data Mark {
   id: Int,
@@ -173,9 +173,9 @@ fn Meet.note(
   @history.push(facts)
 }
 
-// Sends the step to the server, expects the status that the model gives, and updates the model.
-fn Meet.take_step(edit self, step: Step, clients: [TestClient]) {
-  match step {
+// Sends the request to the server, expects the status that the model gives, and updates the model.
+fn Meet.send(edit self, request: Request, clients: [TestClient]) {
+  match request {
     :enter(by, attempt) => {
       athlete = "athlete {attempt.amount}"
       reply = try_enter(clients[Int(by)], attempt.event.id, attempt.fields(), athlete)
@@ -376,15 +376,15 @@ fn caught_up(clerk: TestClient, list: [Facts]) -> Map<Text, List<Text?>> {
   marks
 }
 
-// Generated steps seldom get as far as a second signature, so each meet opens with a certified mark
-// in every event, entered in reverse order, and an official's and a referee's that are pending.
-// They seldom restore a mark either, so it also has a certified and a pending one that are
+// Generated requests seldom get as far as a second signature, so each meet opens with a certified
+// mark in every event, entered in reverse order, and an official's and a referee's that are
+// pending. They seldom restore a mark either, so it also has a certified and a pending one that are
 // withdrawn, and it ends by trying to restore all that are.
 test "the server agrees with a plain model" (
   opening: [Attempt; 4],
   pending: Attempt,
   withdrawn: Attempt,
-  steps: Steps,
+  requests: Requests,
   after: u8,
 ) {
   set_time_limit(5m)
@@ -403,27 +403,27 @@ test "the server agrees with a plain model" (
     }
 
     var meet = Meet {}
-    meet.take_step(:set_offset(false, 240), clients)
-    for by in [Official.rita, Official.ann] { meet.take_step(:enter(by, withdrawn), clients) }
-    meet.take_step(:countersign(:bo, 0, false), clients)
-    for _ in 0..2 { meet.take_step(:withdraw(:rita, 0, false), clients) }
+    meet.send(:set_offset(false, 240), clients)
+    for by in [Official.rita, Official.ann] { meet.send(:enter(by, withdrawn), clients) }
+    meet.send(:countersign(:bo, 0, false), clients)
+    for _ in 0..2 { meet.send(:withdraw(:rita, 0, false), clients) }
 
     for at, event in Event.all.reversed() {
-      meet.take_step(:enter(:ann, Attempt { ..opening[at], event }), clients)
-      meet.take_step(:countersign(:bo, u8(meet.marks.size - 1), false), clients)
+      meet.send(:enter(:ann, Attempt { ..opening[at], event }), clients)
+      meet.send(:countersign(:bo, u8(meet.marks.size - 1), false), clients)
     }
 
-    for by in [Official.bo, Official.rita] { meet.take_step(:enter(by, pending), clients) }
+    for by in [Official.bo, Official.rita] { meet.send(:enter(by, pending), clients) }
     var lists = List<List<Facts>>()
-    for step in steps {
+    for request in requests {
       lists.push(download(clerk, "/certified.csv"))
-      meet.take_step(step, clients)
+      meet.send(request, clients)
       meet.expect_listed(clerk, include_rejected: false)
     }
 
     lists.push(download(clerk, "/certified.csv"))
     for at in reverse 0..meet.withdrawn.size {
-      meet.take_step(:restore(:ruth, u8(at), false), clients)
+      meet.send(:restore(:ruth, u8(at), false), clients)
       lists.push(download(clerk, "/certified.csv"))
     }
 

@@ -14,9 +14,9 @@ import ./scenes {
 with scenarios
 with Keys, keys.KeyChecks = scenes.fake_keys()
 
-const steps_before_history = 15
-const steps_before_restoring = 22
-const steps_before_guarding_signatures = 28
+const migrations_before_history = 15
+const migrations_before_restoring = 22
+const migrations_before_guarding_signatures = 28
 
 // Ann and Bo are only invited, so that a scene can invite them again and sign in as them.
 const old_set_up: Sql = """
@@ -27,10 +27,10 @@ const old_set_up: Sql = """
   insert into hand_offset values (100, 0.24)
   """
 
-fn with_old_meet(marks: Sql, scene: fn(), step_count: Int = steps_before_history) {
+fn with_old_meet(marks: Sql, scene: fn(), migrations: Int = migrations_before_history) {
   test_db.run(
     main.main,
-    database.Migrations.steps[..step_count],
+    database.Migrations.steps[..migrations],
     settings: scenes.first_referee,
     inserts: [old_set_up, marks],
     scene,
@@ -127,7 +127,7 @@ const withdrawn_jump: Sql = """
   """
 
 test "a mark that was withdrawn when that was final can be restored" {
-  with_old_meet(withdrawn_jump, step_count: steps_before_restoring, scene: () => {
+  with_old_meet(withdrawn_jump, migrations: migrations_before_restoring, scene: () => {
     rita = referee()
     restored = try_restore(rita, 1)
     expect "entered_by entered_at countersigned_by countersigned_at".words()
@@ -164,7 +164,7 @@ const moved_signature: Sql = """
   """
 
 test "a meet whose signature was moved still starts, and its marks can be put right" {
-  with_old_meet(moved_signature, step_count: steps_before_guarding_signatures, scene: () => {
+  with_old_meet(moved_signature, migrations: migrations_before_guarding_signatures, scene: () => {
     expect breaks_signature_rule("delete from signature where capacity = 'countersigned'")
     for id in 1..=2 {
       expect try_correct(referee(), id, 1, 1, legal_jump).text_at("status") == "pending"
@@ -194,7 +194,7 @@ const invisible_jump: Sql = """
   """
 
 test "a mark whose name and reason can't be seen is still read, signed, withdrawn and restored" {
-  with_old_meet(invisible_jump, step_count: steps_before_guarding_signatures, scene: () => {
+  with_old_meet(invisible_jump, migrations: migrations_before_guarding_signatures, scene: () => {
     (rita, unseen) = (referee(), "\u{200b}")
     for field in ["event", "athlete", "reason"] {
       expect rita.get("/marks/1").text_at(field) == unseen
